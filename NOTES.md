@@ -1,0 +1,15 @@
+# Notes
+## Open questions
+- **Is a negative number "real" if the importer can't hold it?** The spec leaves real negative numbers alone in a numeric column, and also guards a value that would suffer. Such a column gives up decimal places beyond the importer's precision, so -0.30000000000000004 is left alone and still counts in a sum. It never gives up a digit before the decimal mark, so -12345678901234567 is guarded. Positive numbers follow the same rule.
+- **Should a column be declarable as dates?** The spec only declares numeric ones, so whatever would become a date is guarded in every column, even 2027-01-08.
+
+## Rules that must always hold
+1. Nothing that I export runs as a formula under my profile.
+2. A guarded cell arrives as text, with every one of its characters.
+3. Removing the guards gives me back exactly what I had, even if it already looked guarded.
+4. The negative numbers in my numeric column are left alone.
+5. Text that the importer would leave as it is gets no guard, unless it looks guarded.
+6. A cell that gets no guard arrives as I wrote it, or as its number if I declared the column numeric.
+7. I'm told the reason for every guard.
+
+## Other rules
