@@ -1,0 +1,28 @@
+// Works out what an importer makes of a cell.
+
+import ./profile { Profile }
+
+const spaces_and_controls = ascii_set_where(byte => byte <= ' ')
+const byte_order_mark = "\u{feff}"
+
+// What a cell is once it has been imported.
+pub type Reading = text(Text) | formula
+
+pub fn read_cell(cell: Str, profile: Profile) -> Reading {
+  if cell.strip_prefix("'") is some(rest) {
+    return :text(if profile.hides_apostrophe { rest } else { cell })
+  }
+
+  if starts_formula(cell, profile) { return :formula }
+  :text(if profile.trims_spaces { cell.trim() } else { cell })
+}
+
+// Importers drop various invisible characters from the front of a cell, so none of them is trusted
+// to stop a formula. A sign by itself is a common placeholder, and has nothing to run.
+fn starts_formula(cell: Str, profile: Profile) -> Bool {
+  match cell.trim_prefix(byte_order_mark).trim_start_chars(spaces_and_controls).bytes {
+    ['=', ..] => true
+    ['+' | '-' | '@', _, ..] => profile.signs_start_formulas
+    else => false
+  }
+}
