@@ -13,3 +13,5 @@
 7. I'm told the reason for every guard.
 
 ## Other rules
+- White space, control characters and a byte-order mark in front of a formula don't make it safe. A lone +, - or @ is text.
+- A number is rounded half away from zero. It overflows at 1E+308, and becomes 0 below 1E-307.

@@ -1,6 +1,14 @@
-// The ways that a cell can suffer without a guard.
-pub table Harm  | consequence: Str {
-  executed      | "the importer would run it"
-  trimmed       | "the white space around it would be lost"
-  looks_guarded | "its own apostrophe would be taken for a guard"
+// The ways that a cell can suffer without a guard. One that `keeps_number` leaves the cell the
+// number that was written, to as many decimal places as the importer has room for.
+pub table Harm     | keeps_number: Bool | consequence: Str {
+  executed         | false              | "the importer would run it"
+  overflowed       | false              | "it's too large for the importer to hold"
+  rounded          | false              | "its last digits would be rounded away"
+  decimals_rounded | true               | "its last decimal places would be rounded away"
+  zeros_dropped    | true               | "its leading zeros would be lost"
+  reformatted      | true               | "the way that it was written would be lost"
+  shortened        | true               | "it's too long to be shown and saved in full"
+  converted        | true               | "it would no longer be text"
+  trimmed          | true               | "the white space around it would be lost"
+  looks_guarded    | false              | "its own apostrophe would be taken for a guard"
 }

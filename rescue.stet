@@ -4,6 +4,12 @@ import ./harm { Harm }
 import ./importer/profile { Profile }
 import ./importer/reading { Reading, read_cell }
 
+// What a column is meant to hold, which decides what its cells can afford to lose.
+pub type Column =
+  | general  // Anything. A cell may become a number, if that's shown just as it was written.
+  | text     // Codes, names or prose. Every cell has to stay text.
+  | numeric  // Amounts. A number has to keep its value, but not the way that it was written.
+
 // Why a cell was guarded: what it would have become, and what's wrong with that.
 pub data Rescue { reading: Reading, harm: Harm }
 
@@ -14,17 +20,22 @@ pub Rescue is Shown {
 }
 
 // Returns none if the cell is safe as it is.
-pub fn rescue_for(cell: Str, profile: Profile) -> Rescue? {
+pub fn rescue_for(cell: Str, profile: Profile, column: Column) -> Rescue? {
   reading = read_cell(cell, profile)
-  harm = try harm_to(cell, reading)
+  harm = try harm_to(cell, reading, column)
   Rescue { reading, harm }
 }
 
-fn harm_to(cell: Str, reading: Reading) -> Harm? {
+fn harm_to(cell: Str, reading: Reading, column: Column) -> Harm? {
   if cell.starts_with("'") { return :looks_guarded }
   match reading {
     :text(kept) => if kept == cell { none } else { :trimmed }
     :formula => :executed
+    :number(number) => match column {
+      :general => number.harm
+      :text => number.harm else :converted
+      :numeric => if number.harm is some(harm) and not harm.keeps_number { harm } else { none }
+    }
   }
 }
 
@@ -33,5 +44,6 @@ fn describe(reading: Reading) -> Text {
   match reading {
     :text(_) => "text"
     :formula => "a formula"
+    :number(number) => "the number {number.value}"
   }
 }

@@ -4,12 +4,17 @@
 pub module
 
 import ./harm
+import ./importer/numbers
 import ./importer/profile as profiles
 import ./importer/reading
 import ./rescue as rescues
 
 pub type Profile = profiles.Profile
+pub type DecimalMark = profiles.DecimalMark
+pub type DigitCount = profiles.DigitCount
+pub type Column = rescues.Column
 pub type Reading = reading.Reading
+pub type Number = numbers.Number
 pub type Harm = harm.Harm
 pub type Rescue = rescues.Rescue
 
@@ -20,8 +25,8 @@ pub data SafeCell { text: Text, rescue: Rescue? }
 pub fn predict(cell: Str, profile: Profile) -> Reading { reading.read_cell(cell, profile) }
 
 // Returns the cell with a guard if it needs one, and otherwise unchanged.
-pub fn guard(cell: Str, profile: Profile) -> SafeCell {
-  rescue = rescues.rescue_for(cell, profile)
+pub fn guard(cell: Str, profile: Profile, column: Column = :general) -> SafeCell {
+  rescue = rescues.rescue_for(cell, profile, column)
   SafeCell { text: if rescue is none { cell } else { "'" + cell }, rescue }
 }
 

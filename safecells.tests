@@ -1,4 +1,4 @@
-const usual = Profile {}
+const usual = Profile { decimal_mark: :point }
 
 test "a formula is guarded, whatever invisible characters come before it" {
   cell = each("", " ", "\t", "\r\n", "\u{0}", "\u{feff}")
@@ -38,3 +38,34 @@ expect predict("'=1", Profile { ..usual, hides_apostrophe: false }) == :text("'=
 fn explanation(cell: Str) -> Text? { guard(cell, usual).rescue.map(rescue => "{rescue}") }
 
 expect explanation("=1+1") == "would be read as a formula, and the importer would run it"
+expect explanation("007") == "would be read as the number 7, and its leading zeros would be lost"
+
+fn columns_that_guard(cell: Str, profile: Profile = usual) -> List<Column> {
+  Column.all.filter(column => guard(cell, profile, column).text != cell)
+}
+
+test "a number that arrives as it was written is only guarded in a text column" {
+  expect columns_that_guard(each("42", "-42", "-0.5")) == [:text]
+  expect guard("42", usual, :text).rescue?.harm == :converted
+}
+
+test "a numeric column leaves a number alone however it's written" {
+  cell =
+    each("-1.50", "-007", "+5", " -5 ", "-1e-3", "-.5", "-123456789012345", "-0.30000000000000004")
+  expect columns_that_guard(cell) == [:general, :text]
+}
+
+test "no column lets a number lose a whole digit, or a formula pass for a number" {
+  cell = each("4111111111111111", "-12345678901234567", "-1e999", "-1+1", "-A1", "=-1", "-1\n+A1")
+  expect columns_that_guard(cell) == Column.all
+}
+
+test "a negative number is only real with the profile's decimal mark" {
+  comma = Profile { ..usual, decimal_mark: :comma }
+  expect guard("-1,5", comma, :numeric).text == "-1,5"
+  expect guard("-1.5", comma, :numeric).text == "'-1.5"
+}
+
+test "a number loses its padding even where text doesn't" {
+  expect guard(" 5", Profile { ..usual, trims_spaces: false }).rescue?.harm == :trimmed
+}

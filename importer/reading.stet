@@ -1,20 +1,30 @@
 // Works out what an importer makes of a cell.
 
+import ./numbers { Number, read_number }
 import ./profile { Profile }
 
 const spaces_and_controls = ascii_set_where(byte => byte <= ' ')
 const byte_order_mark = "\u{feff}"
 
 // What a cell is once it has been imported.
-pub type Reading = text(Text) | formula
+pub type Reading = text(Text) | formula | number(Number)
 
 pub fn read_cell(cell: Str, profile: Profile) -> Reading {
   if cell.strip_prefix("'") is some(rest) {
     return :text(if profile.hides_apostrophe { rest } else { cell })
   }
 
+  // A number comes before a formula, since both may start with a sign.
+  bare = cell.trim()
+  if read_number(bare, profile) is some(number) {
+    was_padded = bare != cell
+    return :number(
+      if was_padded { Number { ..number, harm: number.harm else :trimmed } } else { number }
+    )
+  }
+
   if starts_formula(cell, profile) { return :formula }
-  :text(if profile.trims_spaces { cell.trim() } else { cell })
+  :text(if profile.trims_spaces { bare } else { cell })
 }
 
 // Importers drop various invisible characters from the front of a cell, so none of them is trusted

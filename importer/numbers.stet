@@ -1,0 +1,91 @@
+// Works out which number an importer makes of a numeral, and what's lost on the way.
+
+import ../harm { Harm }
+import ./numerals { Numeral, parse_numeral }
+import ./profile { Profile }
+
+// A spreadsheet's numbers run from 1E-307 to just under 1E+308.
+const max_power = 307
+
+// Beyond this power of ten, a value is spelled with an exponent and not with zeros.
+const max_spelled_power = 24
+
+// `value` is the number that the importer keeps, written with a point whatever the profile's mark.
+// `harm` is the worst that happens to it, or none if it's shown just as it was written.
+pub data Number { value: Text, harm: Harm? }
+
+// A number without its sign. The digits have no zero at either end, so zero has none, and the first
+// of them stands for that `power` of ten.
+data Magnitude { digits: Text, power: Int }
+
+const zero = Magnitude { digits: "", power: 0 }
+
+pub fn read_number(text: Str, profile: Profile) -> Number? {
+  numeral = try parse_numeral(text, profile)
+  exact = magnitude_of(numeral)
+  kept = exact.rounded(profile.precision)
+  sign = if numeral.is_negative and kept != zero { "-" } else { "" }
+  if kept.power > max_power { return Number { value: "{sign}inf", harm: :overflowed } }
+
+  spelled = kept.spelled()
+  value = sign + spelled
+  harm: Harm? = if numeral.whole.trim_chars("0").size > profile.precision {
+    :rounded
+  } else if kept != exact {
+    :decimals_rounded
+  } else if numeral.whole.size > 1 and numeral.whole.starts_with("0") {
+    :zeros_dropped
+  } else if value.replace(".", profile.decimal_mark.symbol) != text {
+    :reformatted
+  } else if spelled.size > profile.shown_width {
+    :shortened
+  } else {
+    none
+  }
+
+  Number { value, harm }
+}
+
+fn magnitude_of(numeral: Numeral) -> Magnitude {
+  written = numeral.whole + numeral.decimals
+  significant = written.trim_start_chars("0")
+  if significant.is_empty() { return zero }
+  Magnitude {
+    digits: significant.trim_end_chars("0"),
+    power: significant.size - 1 - numeral.decimals.size + numeral.exponent,
+  }
+}
+
+// Rounds a half away from zero.
+fn Magnitude.rounded(self, precision: Size) -> Magnitude {
+  if @power < -max_power { return zero }
+  next = @digits.get(precision) else return self
+  head = @digits.first_bytes(precision)
+  if next < '5' {
+    return Magnitude { digits: head.trim_end_chars("0"), power: @power }
+  }
+
+  // Nines at the end turn to zeros, and carry into the digit before them.
+  stem = head.trim_end_chars("9")
+  last = stem.bytes.last() else return Magnitude { digits: "1", power: @power + 1 }
+  Magnitude { digits: "{stem.first_bytes(stem.size - 1)}{Int(last) - '0' + 1}", power: @power }
+}
+
+fn Magnitude.spelled(self) -> Text {
+  if @digits.is_empty() {
+    "0"
+  } else if @power > max_spelled_power {
+    "{with_point(@digits, 1)}E+{@power}"
+  } else if @power < -max_spelled_power {
+    "{with_point(@digits, 1)}E{@power}"
+  } else if @power < 0 {
+    "0.{"0".repeat(-@power - 1)}{@digits}"
+  } else {
+    with_point(@digits, @power + 1)
+  }
+}
+
+fn with_point(digits: Str, whole_size: Size) -> Text {
+  if digits.size <= whole_size { return digits.pad_end(whole_size, '0') }
+  "{digits.first_bytes(whole_size)}.{digits.last_bytes(digits.size - whole_size)}"
+}

@@ -1,0 +1,69 @@
+const usual = Profile { decimal_mark: :point }
+
+fn outcome(text: Str, profile: Profile = usual) -> (Text, Harm?) {
+  number = read_number(text, profile) else panic("it wasn't read as a number")
+  (number.value, number.harm)
+}
+
+test "a plain number is shown as it was written" {
+  text = each("0", "7", "-7", "1200", "0.5", "-12.25", "0.001", "99999999999", "-1234567.891")
+  expect outcome(text) == (text, none)
+}
+
+expect outcome("00501") == ("501", :zeros_dropped)
+expect outcome("-00.5") == ("-0.5", :zeros_dropped)
+expect outcome("000") == ("0", :zeros_dropped)
+
+expect outcome("1.10") == ("1.1", :reformatted)
+expect outcome("+4420794600") == ("4420794600", :reformatted)
+expect outcome(".5") == ("0.5", :reformatted)
+expect outcome("5.") == ("5", :reformatted)
+expect outcome("-0") == ("0", :reformatted)
+expect outcome("2310009E13") == ("23100090000000000000", :reformatted)
+expect outcome("25e-3") == ("0.025", :reformatted)
+expect outcome("0e999") == ("0", :reformatted)
+
+expect outcome("123456789012") == ("123456789012", :shortened)
+expect outcome("123456789012", Profile { ..usual, shown_width: 12 }) == ("123456789012", none)
+
+test "digits beyond the precision are rounded" {
+  expect outcome("123456789012345") == ("123456789012345", :shortened)
+  expect outcome("1234567890123450") == ("1234567890123450", :shortened)
+  expect outcome("1234567890123454") == ("1234567890123450", :rounded)
+  expect outcome("1234567890123455") == ("1234567890123460", :rounded)
+  expect outcome("-9999999999999999") == ("-10000000000000000", :rounded)
+  expect outcome("0.30000000000000004") == ("0.3", :decimals_rounded)
+  expect outcome("1.2996", Profile { ..usual, precision: 4 }) == ("1.3", :decimals_rounded)
+}
+
+test "a number may be too large or too small to keep" {
+  expect outcome("9.9e307") == ("9.9E+307", :reformatted)
+  expect outcome("1e-307") == ("1E-307", :reformatted)
+  expect outcome(each("1e308", "9.9999999999999999e307")) == ("inf", :overflowed)
+  expect outcome("-1e99999999999999999999999") == ("-inf", :overflowed)
+  expect outcome(each("1e-308", "-1e-99999999999999999999999")) == ("0", :decimals_rounded)
+}
+
+test "only the profile's mark starts the decimals" {
+  comma = Profile { ..usual, decimal_mark: :comma }
+  expect outcome("-1,5", comma) == ("-1.5", none)
+  expect read_number("1.5", comma) is none and read_number("1,5", usual) is none
+}
+
+test "what only resembles a number isn't one" {
+  text = each("", ".", "-", "-.", "e5", "1e", "1e+", "1e1.5", "--1", "-+1", "1.2.3", "0x1F", "NaN")
+  expect read_number(text, usual) is none
+}
+
+test "a number that fits keeps its value" (whole: i32, decimals: u16, exponent: i8) {
+  text = "{whole}.{decimals}e{exponent}"
+  expect outcome(text).0.to_float() == text.to_float()
+}
+
+test "rounding agrees with integer arithmetic" (number: u32) {
+  precision = each(1..=10)
+  step = Int(10).pow(max("{number}".size - precision, 0))
+  expected = (Int(number) + step / 2) / step * step
+  (value, harm) = outcome("{number}", Profile { ..usual, precision })
+  expect value == "{expected}" and (harm == :rounded) == (expected != number)
+}
