@@ -11,6 +11,7 @@ import ./rescue as rescues
 
 pub type Profile = profiles.Profile
 pub type DecimalMark = profiles.DecimalMark
+pub type GroupMark = profiles.GroupMark
 pub type DigitCount = profiles.DigitCount
 pub type Column = rescues.Column
 pub type Reading = reading.Reading

@@ -69,3 +69,6 @@ test "a negative number is only real with the profile's decimal mark" {
 test "a number loses its padding even where text doesn't" {
   expect guard(" 5", Profile { ..usual, trims_spaces: false }).rescue?.harm == :trimmed
 }
+
+expect columns_that_guard(each("-1,234.50", "-$5", "(5.00)", "-12%")) == [:general, :text]
+expect columns_that_guard("-3,14159") == Column.all

@@ -29,7 +29,9 @@ pub fn read_number(text: Str, profile: Profile) -> Number? {
 
   spelled = kept.spelled()
   value = sign + spelled
-  harm: Harm? = if numeral.whole.trim_chars("0").size > profile.precision {
+  harm: Harm? = if numeral.has_stray_mark {
+    :mark_misread
+  } else if numeral.whole.trim_chars("0").size > profile.precision {
     :rounded
   } else if kept != exact {
     :decimals_rounded

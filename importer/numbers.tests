@@ -67,3 +67,34 @@ test "rounding agrees with integer arithmetic" (number: u32) {
   (value, harm) = outcome("{number}", Profile { ..usual, precision })
   expect value == "{expected}" and (harm == :rounded) == (expected != number)
 }
+
+test "thousands are grouped by the profile's mark" {
+  comma = Profile { ..usual, decimal_mark: :comma }
+  spaced = Profile { ..comma, group_mark: :space }
+  swiss = Profile { ..usual, group_mark: :apostrophe }
+  expect outcome("-1,234,567.5") == ("-1234567.5", :reformatted)
+  expect outcome("1.234", comma) == ("1234", :reformatted)
+  expect outcome("1{each(" ", "\u{a0}", "\u{202f}")}234,5", spaced) == ("1234.5", :reformatted)
+  expect outcome(each("1'234", "1’234"), swiss) == ("1234", :reformatted)
+  expect read_number("1,234", Profile { ..usual, group_mark: :ungrouped }) is none
+  expect read_number(each(",234", "1,", "1,,234", "1,23", "1 234", "1.234,567"), usual) is none
+}
+
+test "a foreign decimal mark can pass for a group mark" {
+  comma = Profile { ..usual, decimal_mark: :comma }
+  expect outcome("-3.14159", comma) == ("-314159", :mark_misread)
+  expect outcome("0.125", comma) == ("125", :mark_misread)
+  expect outcome("1234,567") == ("1234567", :mark_misread)
+}
+
+test "an amount has at most one sign and one unit" {
+  negative = each("-$5", "$-5", "($5.00)", "$(5)", "(5)", "5-", "-5\u{a0}€", "- 5", "-500%")
+  expect outcome(negative) == ("-5", :reformatted)
+  expect read_number(each("-(5)", "-5-", "$5%", "$5$", "$", "%", "()", "(5", "5 kr"), usual) is none
+}
+
+expect outcome("12.5%") == ("0.125", :reformatted)
+expect outcome("5 kr", Profile { ..usual, currency_symbols: ["", "kr"] }) == ("5", :reformatted)
+
+expect read_number(each("(5)", "5-"), Profile { ..usual, reads_accounting_negatives: false })
+  is none

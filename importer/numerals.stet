@@ -1,32 +1,106 @@
 // Recognizes the ways of writing a number that an importer accepts.
 
-import ./profile { Profile }
+import unicode
+import ./profile { Profile, is_gap }
 
 const exponent_marks = ascii_set("eE")
 
-// The parts of a written number. `whole` and `decimals` are the digits on each side of its mark.
-pub data Numeral { is_negative: Bool, whole: Text, decimals: Text, exponent: Int }
+// The parts of a written number.
+pub data Numeral {
+  is_negative: Bool,
+
+  // The digits on each side of the decimal mark.
+  whole: Text,
+  decimals: Text,
+
+  exponent: Int,
+
+  // Whether a group mark stood where nobody would put one, as in 3.14159 under a decimal comma.
+  has_stray_mark: Bool,
+}
+
+type Sign = plus | minus
 
 pub fn parse_numeral(text: Str, profile: Profile) -> Numeral? {
-  (is_negative, unsigned) = cut_sign(text)
-  (mantissa, exponent) = unsigned.cut_in(exponent_marks)
-  (whole, after_mark) = mantissa.cut(profile.decimal_mark.byte)
-  decimals = after_mark else ""
-  if whole.is_empty() and decimals.is_empty() { return none }
-  if not has_only_digits(whole) or not has_only_digits(decimals) { return none }
-  Numeral { is_negative, whole, decimals, exponent: try parse_exponent(exponent else "0") }
+  (sign, unsigned) = cut_sign(text)
+  parse_unsigned(unsigned, sign, profile) else parse_amount(text, profile)
 }
 
-// Returns whether the sign is a minus, and what follows it.
-fn cut_sign(text: Str) -> (Bool, Str) {
-  if text.strip_prefix("-") is some(rest) { (true, rest) } else { (false, text.trim_prefix("+")) }
+// An amount has at most one sign and one unit, and either may be outside the other: -$5 or $(5).
+fn parse_amount(text: Str, profile: Profile) -> Numeral? {
+  (outer_sign, with_unit) = cut_amount_sign(text, profile)
+  (unit_exponent, inner) = cut_unit(trim_gaps(with_unit), profile)
+  (inner_sign, unsigned) = cut_amount_sign(trim_gaps(inner), profile)
+  if outer_sign is not none and inner_sign is not none { return none }
+
+  var numeral = try parse_unsigned(trim_gaps(unsigned), outer_sign else inner_sign, profile)
+  numeral.exponent += unit_exponent
+  numeral
 }
+
+fn parse_unsigned(text: Str, sign: Sign?, profile: Profile) -> Numeral? {
+  (mantissa, after_e) = text.cut_in(exponent_marks)
+  (grouped, after_mark) = mantissa.cut(profile.decimal_mark.byte)
+  exponent = if after_e is some(written) { try parse_exponent(written) } else { 0 }
+  decimals = after_mark else ""
+  if not has_only_digits(decimals) or (grouped.is_empty() and decimals.is_empty()) { return none }
+
+  (whole, has_stray_mark) = try join_groups(grouped, profile)
+  Numeral { is_negative: sign == :minus, whole, decimals, exponent, has_stray_mark }
+}
+
+// Returns the digits, and whether a mark was stray. Importers accept a mark wherever at least three
+// digits follow it.
+fn join_groups(grouped: Str, profile: Profile) -> (Text, Bool)? {
+  if has_only_digits(grouped) { return (grouped, false) }
+  if not has_only_digits(grouped.first_chars(1)) { return none }
+
+  groups = unicode.split_where(grouped, char => profile.is_group_mark(char))
+  var has_stray_mark = grouped.starts_with("0")
+  for index, group in groups {
+    if not has_only_digits(group) or (index > 0 and group.size < 3) { return none }
+    if group.size > 3 { has_stray_mark = true }
+  }
+
+  (groups.join(""), has_stray_mark)
+}
+
+fn cut_sign(text: Str) -> (Sign?, Str) {
+  if text.strip_prefix("-") is some(rest) { return (:minus, rest) }
+  if text.strip_prefix("+") is some(rest) { return (:plus, rest) }
+  (none, text)
+}
+
+fn cut_amount_sign(text: Str, profile: Profile) -> (Sign?, Str) {
+  if profile.reads_accounting_negatives {
+    if text.strip_prefix("(")?.strip_suffix(")") is some(rest) { return (:minus, rest) }
+    if text.strip_suffix("-") is some(rest) { return (:minus, rest) }
+  }
+
+  cut_sign(text)
+}
+
+// Returns the power of ten that the unit stands for, and the text without it.
+fn cut_unit(text: Str, profile: Profile) -> (i8, Str) {
+  if strip_either_end(text, "%") is some(rest) { return (-2, rest) }
+  for symbol in profile.currency_symbols {
+    if not symbol.is_empty() and strip_either_end(text, symbol) is some(rest) { return (0, rest) }
+  }
+
+  (0, text)
+}
+
+fn strip_either_end(text: Str, part: Str) -> Str? {
+  text.strip_prefix(part) else text.strip_suffix(part)
+}
+
+fn trim_gaps(text: Str) -> Str { unicode.trim_where(text, is_gap) }
 
 // An exponent that's clamped is still far outside an importer's range, so it has the same effect.
 fn parse_exponent(text: Str) -> Int? {
-  (is_negative, digits) = cut_sign(text)
+  (sign, digits) = cut_sign(text)
   size: Int = try digits.bytes.parse_size_clamped()
-  if is_negative { -size } else { size }
+  if sign == :minus { -size } else { size }
 }
 
 fn has_only_digits(text: Str) -> Bool { text.bytes.all(byte => byte.is_digit()) }
