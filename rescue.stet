@@ -31,6 +31,7 @@ fn harm_to(cell: Str, reading: Reading, column: Column) -> Harm? {
   match reading {
     :text(kept) => if kept == cell { none } else { :trimmed }
     :formula => :executed
+    :date(_) => :converted
     :number(number) => match column {
       :general => number.harm
       :text => number.harm else :converted
@@ -45,5 +46,6 @@ fn describe(reading: Reading) -> Text {
     :text(_) => "text"
     :formula => "a formula"
     :number(number) => "the number {number.value}"
+    :date(date) => "the date {date}"
   }
 }

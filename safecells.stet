@@ -4,18 +4,22 @@
 pub module
 
 import ./harm
+import ./importer/dates
 import ./importer/numbers
 import ./importer/profile as profiles
 import ./importer/reading
 import ./rescue as rescues
 
 pub type Profile = profiles.Profile
+pub type DateOrder = profiles.DateOrder
 pub type DecimalMark = profiles.DecimalMark
 pub type GroupMark = profiles.GroupMark
 pub type DigitCount = profiles.DigitCount
+pub type MonthNames = profiles.MonthNames
 pub type Column = rescues.Column
 pub type Reading = reading.Reading
 pub type Number = numbers.Number
+pub type Date = dates.Date
 pub type Harm = harm.Harm
 pub type Rescue = rescues.Rescue
 

@@ -1,4 +1,4 @@
-const usual = Profile { decimal_mark: :point }
+const usual = Profile { date_order: :month_day_year, decimal_mark: :point }
 
 test "a formula is guarded, whatever invisible characters come before it" {
   cell = each("", " ", "\t", "\r\n", "\u{0}", "\u{feff}")
@@ -72,3 +72,18 @@ test "a number loses its padding even where text doesn't" {
 
 expect columns_that_guard(each("-1,234.50", "-$5", "(5.00)", "-12%")) == [:general, :text]
 expect columns_that_guard("-3,14159") == Column.all
+
+test "a code that passes for a date is guarded, if the importer looks for dates" {
+  cell = each("SEPT2", "3-4", " 1/2 ", "2027-01-08")
+  expect columns_that_guard(cell) == Column.all
+  expect columns_that_guard(cell, Profile { ..usual, guesses_dates: false, trims_spaces: false })
+    == []
+}
+
+test "the decimal mark decides between a number and a date" {
+  continental = Profile { date_order: :day_month_year, decimal_mark: :comma }
+  expect predict("1.5", usual) == :number(Number { value: "1.5", harm: none })
+  expect predict("1.5", continental) == :date(Date { year: none, month: 5, day: 1 })
+}
+
+expect explanation("MARCH1") == "would be read as the date 1 March, and it would no longer be text"

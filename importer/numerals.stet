@@ -1,7 +1,8 @@
 // Recognizes the ways of writing a number that an importer accepts.
 
 import unicode
-import ./profile { Profile, is_gap }
+import ./gaps { trim_gaps }
+import ./profile { Profile }
 
 const exponent_marks = ascii_set("eE")
 
@@ -93,8 +94,6 @@ fn cut_unit(text: Str, profile: Profile) -> (i8, Str) {
 fn strip_either_end(text: Str, part: Str) -> Str? {
   text.strip_prefix(part) else text.strip_suffix(part)
 }
-
-fn trim_gaps(text: Str) -> Str { unicode.trim_where(text, is_gap) }
 
 // An exponent that's clamped is still far outside an importer's range, so it has the same effect.
 fn parse_exponent(text: Str) -> Int? {

@@ -1,3 +1,8 @@
+import time
+import ./gaps { is_gap }
+
+pub type DateOrder = day_month_year | month_day_year | year_month_day
+
 pub table DecimalMark | byte: Ascii | symbol: Str {
   point               | '.'         | "."
   comma               | ','         | ","
@@ -8,9 +13,18 @@ pub type GroupMark = opposite | space | apostrophe | ungrouped
 
 pub type DigitCount = Size where it >= 1
 
-// The habits of the program that will open the export. Where importers differ, each default is the
-// habit that needs more guards, since a spare guard costs less than a lost value.
+// From January to December.
+pub type MonthNames = [Text; 12]
+
+pub const english_months: MonthNames = [
+  "January", "February", "March", "April", "May", "June",
+  "July", "August", "September", "October", "November", "December",
+]
+
+// The habits of the program that will open the export. Each yes-or-no habit is on by default, since
+// a spare guard costs less than a lost value.
 pub data Profile {
+  date_order: DateOrder,
   decimal_mark: DecimalMark,
   group_mark: GroupMark = :opposite,
 
@@ -25,6 +39,19 @@ pub data Profile {
 
   // How many characters of a number are shown and saved, not counting its sign.
   shown_width: DigitCount = 11,
+
+  // Whether it looks for dates at all.
+  guesses_dates: Bool = true,
+
+  // Whether 1.2.3 is a date, as 1/2/3 and 1-2-3 are.
+  dots_separate_dates: Bool = true,
+
+  // A set of names for each language. A name matches in any case, and so do its first three or more
+  // letters.
+  month_names: List<MonthNames> = [english_months],
+
+  // Four digits that are less than this aren't taken for a year.
+  earliest_year: time.Year = 1900,
 
   // Whether +, - and @ start a formula, as = always does.
   signs_start_formulas: Bool = true,
@@ -44,6 +71,3 @@ internal fn Profile.is_group_mark(self, char: Char) -> Bool {
     :ungrouped => false
   }
 }
-
-// A space, or one of the no-break spaces that formatters put inside amounts and times.
-internal fn is_gap(char: Char) -> Bool { char is ' ' | '\u{a0}' | '\u{202f}' }

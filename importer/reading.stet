@@ -1,5 +1,6 @@
 // Works out what an importer makes of a cell.
 
+import ./dates { Date, read_date }
 import ./numbers { Number, read_number }
 import ./profile { Profile }
 
@@ -7,7 +8,7 @@ const spaces_and_controls = ascii_set_where(byte => byte <= ' ')
 const byte_order_mark = "\u{feff}"
 
 // What a cell is once it has been imported.
-pub type Reading = text(Text) | formula | number(Number)
+pub type Reading = text(Text) | formula | number(Number) | date(Date)
 
 pub fn read_cell(cell: Str, profile: Profile) -> Reading {
   if cell.strip_prefix("'") is some(rest) {
@@ -24,6 +25,7 @@ pub fn read_cell(cell: Str, profile: Profile) -> Reading {
   }
 
   if starts_formula(cell, profile) { return :formula }
+  if profile.guesses_dates and read_date(bare, profile) is some(date) { return :date(date) }
   :text(if profile.trims_spaces { bare } else { cell })
 }
 

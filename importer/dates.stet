@@ -1,0 +1,151 @@
+// Recognizes what an importer takes for a date, which includes codes such as 3-4 and SEPT2.
+
+import time
+import unicode
+import ./gaps { is_gap, trim_gaps }
+import ./profile { DateOrder, Profile }
+
+// A year of one or two digits falls in the hundred years that start here.
+const first_short_year = 1930
+
+// A date with no year is judged as if in this one, since the file may be opened in a leap year.
+const leap_year = 2000
+
+const shortest_abbreviation = 3
+const most_fields = 3
+
+// With no year, the importer supplies the current one. With no day written, `day` is 1.
+pub data Date { year: time.Year?, month: time.Month, day: time.Day }
+
+pub Date is Shown {
+  fn text(self) -> Text {
+    day_and_month = "{@day} {time.month_names[@month - 1]}"
+    if @year is some(year) { "{day_and_month} {year}" } else { day_and_month }
+  }
+}
+
+// A `short` field has one or two digits, and a `long` one has four.
+type Field = short(Int) | long(Int) | month_name(time.Month)
+
+// What a field is taken for. A `full_year` has to be written with all its digits.
+type Role = day | month | year | full_year
+
+const day_first: List<List<Role>> = [[:day, :month, :year], [:day, :month], [:month, :year]]
+const month_first: List<List<Role>> = [[:month, :day, :year], [:month, :day], [:month, :year]]
+
+const year_first: List<List<Role>> = [
+  [:year, :month, :day],
+  [:month, :day],
+  [:day, :month],
+  [:year, :month],
+]
+
+// A full year or a month's name shows which field is which, so these suit any date order.
+const with_full_year: List<List<Role>> = [
+  [:full_year, :month, :day],
+  [:full_year, :month],
+  [:month, :full_year],
+]
+
+const with_month_name: List<List<Role>> = day_first + month_first + year_first
+
+pub fn read_date(text: Str, profile: Profile) -> Date? {
+  fields = try split_fields(text, profile)
+  if first_fit(fields, layouts_of(profile.date_order), profile) is some(date) { return date }
+  first_fit(fields, if names_month(fields) { with_month_name } else { with_full_year }, profile)
+}
+
+fn layouts_of(order: DateOrder) -> [List<Role>] {
+  match order {
+    :day_month_year => day_first
+    :month_day_year => month_first
+    :year_month_day => year_first
+  }
+}
+
+// Returns none unless the text is a few fields with a date's punctuation between them.
+fn split_fields(text: Str, profile: Profile) -> List<Field>? {
+  var fields = List<Field>(), rest = text, needs_month_name = false
+  for _ in 0..most_fields {
+    (field, after_field) = try cut_field(rest, profile)
+    (punctuation, after) = unicode.split_prefix_where(after_field, is_date_punctuation)
+    fields.push(field)
+    rest = after
+
+    if not rest.is_empty() or not punctuation.is_empty() {
+      if not separates_numbers(punctuation, profile) { needs_month_name = true }
+    }
+
+    if rest.is_empty() {
+      // A date may end in a dot, as in "24.12." and "5 Jan.".
+      ends_well = punctuation is "" | "."
+      return if ends_well and (names_month(fields) or not needs_month_name) { fields } else { none }
+    }
+  }
+
+  none
+}
+
+fn names_month(fields: [Field]) -> Bool { fields.any(field => field is :month_name(_)) }
+
+fn is_date_punctuation(char: Char) -> Bool { is_gap(char) or char is '/' | '-' | '.' | ',' }
+
+fn separates_numbers(punctuation: Str, profile: Profile) -> Bool {
+  match trim_gaps(punctuation) {
+    "/" | "-" => true
+    "." => profile.dots_separate_dates
+    else => false
+  }
+}
+
+// Returns the field that the text starts with, and the rest.
+fn cut_field(text: Str, profile: Profile) -> (Field, Str)? {
+  (digits, after_digits) = unicode.split_prefix_where(text, char => char.is_digit())
+  match digits.size {
+    0 => {
+      (word, after_word) = unicode.split_prefix_where(text, unicode.is_letter)
+      (:month_name(try month_called(word, profile)), after_word)
+    }
+    1 | 2 => (:short(try digits.to_int()), after_digits)
+    4 => (:long(try digits.to_int()), after_digits)
+    else => none
+  }
+}
+
+fn month_called(word: Str, profile: Profile) -> time.Month? {
+  if word.is_empty() { return none }
+  letters = max(word.char_count(), shortest_abbreviation)
+  for names in profile.month_names {
+    found = names.find_where(name => unicode.equals_no_case(name.first_chars(letters), word))
+    if found is some(index) { return index + 1 }
+  }
+
+  none
+}
+
+fn first_fit(fields: [Field], layouts: [List<Role>], profile: Profile) -> Date? {
+  for layout in layouts {
+    if fit(fields, layout, profile) is some(date) { return date }
+  }
+
+  none
+}
+
+fn fit(fields: [Field], layout: [Role], profile: Profile) -> Date? {
+  if fields.size != layout.size { return none }
+  var year: Int? = none, month = 1, day = 1
+  for index, field in fields {
+    match (layout[index], field) {
+      (:day, :short(number)) => day = number
+      (:month, :short(number)) => month = number
+      (:month, :month_name(number)) => month = number
+      (:year, :short(number)) =>
+        year = first_short_year + (number - first_short_year).floor_mod(100)
+      (:year | :full_year, :long(number)) if number >= profile.earliest_year => year = number
+      else => return none
+    }
+  }
+
+  real = try time.Date.of(year else leap_year, month, day)
+  Date { year: if year is none { none } else { real.year }, month: real.month, day: real.day }
+}
