@@ -31,7 +31,7 @@ fn harm_to(cell: Str, reading: Reading, column: Column) -> Harm? {
   match reading {
     :text(kept) => if kept == cell { none } else { :trimmed }
     :formula => :executed
-    :date(_) => :converted
+    :date(_) | :time(_) | :date_time(_, _) => :converted
     :number(number) => match column {
       :general => number.harm
       :text => number.harm else :converted
@@ -47,5 +47,7 @@ fn describe(reading: Reading) -> Text {
     :formula => "a formula"
     :number(number) => "the number {number.value}"
     :date(date) => "the date {date}"
+    :time(time) => "the time {time}"
+    :date_time(date, time) => "the time {time} on {date}"
   }
 }

@@ -8,6 +8,7 @@ import ./importer/dates
 import ./importer/numbers
 import ./importer/profile as profiles
 import ./importer/reading
+import ./importer/times
 import ./rescue as rescues
 
 pub type Profile = profiles.Profile
@@ -20,6 +21,7 @@ pub type Column = rescues.Column
 pub type Reading = reading.Reading
 pub type Number = numbers.Number
 pub type Date = dates.Date
+pub type Time = times.Time
 pub type Harm = harm.Harm
 pub type Rescue = rescues.Rescue
 

@@ -74,7 +74,7 @@ expect columns_that_guard(each("-1,234.50", "-$5", "(5.00)", "-12%")) == [:gener
 expect columns_that_guard("-3,14159") == Column.all
 
 test "a code that passes for a date is guarded, if the importer looks for dates" {
-  cell = each("SEPT2", "3-4", " 1/2 ", "2027-01-08")
+  cell = each("SEPT2", "3-4", " 1/2 ", "2027-01-08", "16:9", "2027-01-08T09:30")
   expect columns_that_guard(cell) == Column.all
   expect columns_that_guard(cell, Profile { ..usual, guesses_dates: false, trims_spaces: false })
     == []
@@ -87,3 +87,9 @@ test "the decimal mark decides between a number and a date" {
 }
 
 expect explanation("MARCH1") == "would be read as the date 1 March, and it would no longer be text"
+expect explanation("16:9") == "would be read as the time 16:09:00, and it would no longer be text"
+
+expect explanation("1/8/27 9 pm")
+  == "would be read as the time 21:00:00 on 8 January 2027, and it would no longer be text"
+
+expect explanation("John 3:16") is none

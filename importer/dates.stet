@@ -2,7 +2,7 @@
 
 import time
 import unicode
-import ./gaps { is_gap, trim_gaps }
+import ./characters { is_gap, trim_gaps }
 import ./profile { DateOrder, Profile }
 
 // A year of one or two digits falls in the hundred years that start here.

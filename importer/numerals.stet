@@ -1,7 +1,7 @@
 // Recognizes the ways of writing a number that an importer accepts.
 
 import unicode
-import ./gaps { trim_gaps }
+import ./characters { has_only_digits, trim_gaps }
 import ./profile { Profile }
 
 const exponent_marks = ascii_set("eE")
@@ -101,5 +101,3 @@ fn parse_exponent(text: Str) -> Int? {
   size: Int = try digits.bytes.parse_size_clamped()
   if sign == :minus { -size } else { size }
 }
-
-fn has_only_digits(text: Str) -> Bool { text.bytes.all(byte => byte.is_digit()) }

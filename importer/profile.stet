@@ -1,5 +1,5 @@
 import time
-import ./gaps { is_gap }
+import ./characters { is_gap }
 
 pub type DateOrder = day_month_year | month_day_year | year_month_day
 
@@ -40,7 +40,7 @@ pub data Profile {
   // How many characters of a number are shown and saved, not counting its sign.
   shown_width: DigitCount = 11,
 
-  // Whether it looks for dates at all.
+  // Whether it looks for dates and times at all.
   guesses_dates: Bool = true,
 
   // Whether 1.2.3 is a date, as 1/2/3 and 1-2-3 are.

@@ -3,12 +3,19 @@
 import ./dates { Date, read_date }
 import ./numbers { Number, read_number }
 import ./profile { Profile }
+import ./times { Time, cut_last_time, read_time }
 
 const spaces_and_controls = ascii_set_where(byte => byte <= ' ')
 const byte_order_mark = "\u{feff}"
 
 // What a cell is once it has been imported.
-pub type Reading = text(Text) | formula | number(Number) | date(Date)
+pub type Reading =
+  | text(Text)
+  | formula
+  | number(Number)
+  | date(Date)
+  | time(Time)
+  | date_time(Date, Time)
 
 pub fn read_cell(cell: Str, profile: Profile) -> Reading {
   if cell.strip_prefix("'") is some(rest) {
@@ -25,7 +32,7 @@ pub fn read_cell(cell: Str, profile: Profile) -> Reading {
   }
 
   if starts_formula(cell, profile) { return :formula }
-  if profile.guesses_dates and read_date(bare, profile) is some(date) { return :date(date) }
+  if profile.guesses_dates and read_date_or_time(bare, profile) is some(found) { return found }
   :text(if profile.trims_spaces { bare } else { cell })
 }
 
@@ -37,4 +44,14 @@ fn starts_formula(cell: Str, profile: Profile) -> Bool {
     ['+' | '-' | '@', _, ..] => profile.signs_start_formulas
     else => false
   }
+}
+
+fn read_date_or_time(text: Str, profile: Profile) -> Reading? {
+  // Most cells are words, which this spares a search through the months' names.
+  if not text.bytes.any(byte => byte.is_digit()) { return none }
+
+  if read_date(text, profile) is some(date) { return :date(date) }
+  if read_time(text) is some(time) { return :time(time) }
+  (before, time) = try cut_last_time(text)
+  :date_time(try read_date(before, profile), time)
 }

@@ -1,7 +1,0 @@
-// A gap is a space, or one of the no-break spaces that formatters put inside amounts and times.
-
-import unicode
-
-pub fn is_gap(char: Char) -> Bool { char is ' ' | '\u{a0}' | '\u{202f}' }
-
-pub fn trim_gaps(text: Str) -> Str { unicode.trim_where(text, is_gap) }
