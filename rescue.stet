@@ -1,12 +1,13 @@
 // Decides which cells need a guard, and says why.
 
+import unicode
 import ./harm { Harm }
 import ./importer/profile { Profile }
 import ./importer/reading { Reading, read_cell }
 
 // What a column is meant to hold, which decides what its cells can afford to lose.
 pub type Column =
-  | general  // Anything. A cell may become a number, if that's shown just as it was written.
+  | general  // Anything. A number or a truth value has to be shown just as it was written.
   | text     // Codes, names or prose. Every cell has to stay text.
   | numeric  // Amounts. A number has to keep its value, but not the way that it was written.
 
@@ -31,7 +32,14 @@ fn harm_to(cell: Str, reading: Reading, column: Column) -> Harm? {
   match reading {
     :text(kept) => if kept == cell { none } else { :trimmed }
     :formula => :executed
-    :date(_) | :time(_) | :date_time(_, _) => :converted
+    :fraction | :date(_) | :time(_) | :date_time(_, _) | :error_value => :converted
+
+    // A truth value is shown in capitals.
+    :boolean(_) => if column is :general and cell == unicode.upper(cell.trim()) {
+      none
+    } else {
+      :converted
+    }
     :number(number) => match column {
       :general => number.harm
       :text => number.harm else :converted
@@ -46,8 +54,11 @@ fn describe(reading: Reading) -> Text {
     :text(_) => "text"
     :formula => "a formula"
     :number(number) => "the number {number.value}"
+    :fraction => "a fraction"
     :date(date) => "the date {date}"
     :time(time) => "the time {time}"
     :date_time(date, time) => "the time {time} on {date}"
+    :boolean(value) => "the truth value {value}"
+    :error_value => "an error value"
   }
 }

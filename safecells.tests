@@ -93,3 +93,22 @@ expect explanation("1/8/27 9 pm")
   == "would be read as the time 21:00:00 on 8 January 2027, and it would no longer be text"
 
 expect explanation("John 3:16") is none
+
+test "a mixed fraction is guarded" {
+  cell = each("1 1/2", "-0 3/4")
+  expect predict(cell, usual) == :fraction and columns_that_guard(cell) == Column.all
+  expect columns_that_guard(each("1 1/0", "1 /", "1 1/2 cups")) == []
+}
+
+test "a truth value is only left alone where it's shown as it was written" {
+  expect predict("True", usual) == :boolean(true) and predict("false", usual) == :boolean(false)
+  expect columns_that_guard(each("true", "False", "TRUE ")) == Column.all
+  expect columns_that_guard(each("TRUE", "FALSE")) == [:text, :numeric]
+  expect columns_that_guard("true", Profile { ..usual, true_words: [] }) == []
+}
+
+test "the name of an error is guarded" {
+  cell = each("#N/A", "#ref!")
+  expect predict(cell, usual) == :error_value and columns_that_guard(cell) == Column.all
+  expect columns_that_guard(each("N/A", "#1", "#hashtag")) == []
+}

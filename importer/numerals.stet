@@ -27,6 +27,15 @@ pub fn parse_numeral(text: Str, profile: Profile) -> Numeral? {
   parse_unsigned(unsigned, sign, profile) else parse_amount(text, profile)
 }
 
+// Whether it's a whole number and a fraction, such as 1 1/2. A fraction alone is taken for a date.
+pub fn is_mixed_fraction(text: Str) -> Bool {
+  (whole, some(fraction)) = cut_sign(text).1.cut(' ') else return false
+  (numerator, some(denominator)) = trim_gaps(fraction).cut('/') else return false
+  [whole, numerator, denominator.trim_start_chars("0")].all(
+    part => not part.is_empty() and has_only_digits(part)
+  )
+}
+
 // An amount has at most one sign and one unit, and either may be outside the other: -$5 or $(5).
 fn parse_amount(text: Str, profile: Profile) -> Numeral? {
   (outer_sign, with_unit) = cut_amount_sign(text, profile)

@@ -53,6 +53,11 @@ pub data Profile {
   // Four digits that are less than this aren't taken for a year.
   earliest_year: time.Year = 1900,
 
+  // Words that become a truth value or an error value, in any case.
+  true_words: List<Text> = ["TRUE"],
+  false_words: List<Text> = ["FALSE"],
+  error_words: List<Text> = ["#NULL!", "#DIV/0!", "#VALUE!", "#REF!", "#NAME?", "#NUM!", "#N/A"],
+
   // Whether +, - and @ start a formula, as = always does.
   signs_start_formulas: Bool = true,
 

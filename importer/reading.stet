@@ -1,7 +1,9 @@
 // Works out what an importer makes of a cell.
 
+import unicode
 import ./dates { Date, read_date }
 import ./numbers { Number, read_number }
+import ./numerals { is_mixed_fraction }
 import ./profile { Profile }
 import ./times { Time, cut_last_time, read_time }
 
@@ -13,9 +15,12 @@ pub type Reading =
   | text(Text)
   | formula
   | number(Number)
+  | fraction
   | date(Date)
   | time(Time)
   | date_time(Date, Time)
+  | boolean(Bool)
+  | error_value
 
 pub fn read_cell(cell: Str, profile: Profile) -> Reading {
   if cell.strip_prefix("'") is some(rest) {
@@ -31,8 +36,12 @@ pub fn read_cell(cell: Str, profile: Profile) -> Reading {
     )
   }
 
+  if is_mixed_fraction(bare) { return :fraction }
   if starts_formula(cell, profile) { return :formula }
   if profile.guesses_dates and read_date_or_time(bare, profile) is some(found) { return found }
+  if is_one_of(bare, profile.true_words) { return :boolean(true) }
+  if is_one_of(bare, profile.false_words) { return :boolean(false) }
+  if is_one_of(bare, profile.error_words) { return :error_value }
   :text(if profile.trims_spaces { bare } else { cell })
 }
 
@@ -54,4 +63,8 @@ fn read_date_or_time(text: Str, profile: Profile) -> Reading? {
   if read_time(text) is some(time) { return :time(time) }
   (before, time) = try cut_last_time(text)
   :date_time(try read_date(before, profile), time)
+}
+
+fn is_one_of(text: Str, words: [Text]) -> Bool {
+  words.any(word => unicode.equals_no_case(text, word))
 }
