@@ -112,3 +112,26 @@ test "the name of an error is guarded" {
   expect predict(cell, usual) == :error_value and columns_that_guard(cell) == Column.all
   expect columns_that_guard(each("N/A", "#1", "#hashtag")) == []
 }
+
+const regions: List<(Text, Profile)> = [
+  ("US", Profile.united_states()),
+  ("UK", Profile.united_kingdom()),
+  ("DE", Profile.germany()),
+  ("FR", Profile.france()),
+]
+
+fn regions_that_guard(cell: Str, column: Column = :general) -> Text {
+  regions
+    .filter(((_, profile)) => guard(cell, profile, column).text != cell)
+    .map(((name, _)) => name)
+    .join(" ")
+}
+
+test "each region has its own dangers" {
+  expect regions_that_guard("12/25/2027") == "US"
+  expect regions_that_guard("25/12/2027") == "UK DE FR"
+  expect regions_that_guard(each("1.2.3", "1.5", "MRZ1", "Dez 24", "wahr", "#NV")) == "DE"
+  expect regions_that_guard(each("1 234", "1 AOÛT", "faux")) == "FR"
+  expect regions_that_guard(each("May 4", "true")) == "US UK"
+  expect regions_that_guard("-1.234,50 €", :numeric) == "US UK FR"
+}

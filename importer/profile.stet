@@ -1,3 +1,5 @@
+part regions
+
 import time
 import ./characters { is_gap }
 
