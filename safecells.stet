@@ -39,3 +39,46 @@ pub fn guard(cell: Str, profile: Profile, column: Column = :general) -> SafeCell
 
 // Returns the original of a text that came from `guard`, whichever profile that was given.
 pub fn restore(safe_text: Str) -> Str { safe_text.trim_prefix("'") }
+
+// The rows to export, and a rescue for each cell that was guarded, in reading order.
+pub data SafeRows { rows: List<List<Text>>, rescues: List<CellRescue> }
+
+// `row` and `column` are indexes, from 0. They're shown from 1, as a spreadsheet counts.
+pub data CellRescue { row: Size, column: Size, rescue: Rescue }
+
+pub CellRescue is Shown {
+  fn text(self) -> Text { "row {@row + 1}, column {@column + 1} {@rescue}" }
+}
+
+// Guards each cell as its column requires. Rows may differ in length, and a cell that's past the
+// end of `columns` is in a general one.
+pub fn guard_rows(rows: [List<Text>], profile: Profile, columns: [Column] = []) -> SafeRows {
+  var safe_rows = List<List<Text>>(), cell_rescues = List<CellRescue>()
+  for row, cells in rows {
+    safe_rows.push(guard_row(cells, row, profile, columns, edit cell_rescues))
+  }
+
+  SafeRows { rows: safe_rows, rescues: cell_rescues }
+}
+
+fn guard_row(
+  cells: [Text],
+  row: Size,
+  profile: Profile,
+  columns: [Column],
+  edit cell_rescues: List<CellRescue>,
+) -> List<Text> {
+  var texts = List<Text>()
+  for column, cell in cells {
+    safe = guard(cell, profile, columns.get(column) else :general)
+    if safe.rescue is some(rescue) { cell_rescues.push(CellRescue { row, column, rescue }) }
+    texts.push(safe.text)
+  }
+
+  texts
+}
+
+// Returns the originals of rows that came from `guard_rows`.
+pub fn restore_rows(safe_rows: [List<Text>]) -> List<List<Text>> {
+  safe_rows.map(cells => cells.map(cell => copy restore(cell)))
+}

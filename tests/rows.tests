@@ -1,0 +1,32 @@
+import csv
+import safecells { Column, Profile, guard, guard_rows, restore_rows }
+
+const american = Profile.united_states()
+
+test "each cell is guarded as its column requires" {
+  rows: List<List<Text>> = [["id", "amount"], ["42", "-1.50", "42", "-1.50"], [], ["'a", "=1"]]
+  safe = guard_rows(rows, american, [:text, :numeric])
+  expect safe.rows == [["id", "amount"], ["'42", "-1.50", "42", "'-1.50"], [], ["''a", "'=1"]]
+  expect safe.rescues.map(found => (found.row, found.column, found.rescue.harm))
+    == [(1, 0, :converted), (1, 3, :reformatted), (3, 0, :looks_guarded), (3, 1, :executed)]
+  expect "{safe.rescues[3]}"
+    == "row 4, column 2 would be read as a formula, and the importer would run it"
+}
+
+expect guard_rows([], american, [:text]).rows == []
+
+test "rows come back exactly, even if they're guarded twice" (
+  rows: List<List<Text>>,
+  columns: List<Column>,
+) {
+  once = guard_rows(rows, american, columns).rows
+  twice = guard_rows(once, Profile.germany()).rows
+  expect restore_rows(twice) == once and restore_rows(once) == rows
+}
+
+test "guards survive a trip through CSV" {
+  rows: List<List<Text>> = [["007", "'007", "=\"a,b\"", "\r\n=1", " padded ", "", "-5"]]
+  var writer = csv.Writer.for_programs(',')
+  for row in guard_rows(rows, american).rows { writer.write_row(row) }
+  expect restore_rows(csv.rows(writer.take_text(), ',')) == rows
+}
