@@ -60,6 +60,10 @@ test "no column lets a number lose a whole digit, or a formula pass for a number
   expect columns_that_guard(cell) == Column.all
 }
 
+test "no currency symbol makes a number of a formula" {
+  expect columns_that_guard("=5", Profile { ..usual, currency_symbols: ["="] }) == Column.all
+}
+
 test "a negative number is only real with the profile's decimal mark" {
   comma = Profile { ..usual, decimal_mark: :comma }
   expect guard("-1,5", comma, :numeric).text == "-1,5"

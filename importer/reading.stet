@@ -27,7 +27,9 @@ pub fn read_cell(cell: Str, profile: Profile) -> Reading {
     return :text(if profile.hides_apostrophe { rest } else { cell })
   }
 
-  // A number comes before a formula, since both may start with a sign.
+  visible = without_invisible_start(cell)
+  if visible.starts_with("=") { return :formula }
+
   bare = cell.trim()
   if read_number(bare, profile) is some(number) {
     was_padded = bare != cell
@@ -37,7 +39,10 @@ pub fn read_cell(cell: Str, profile: Profile) -> Reading {
   }
 
   if is_mixed_fraction(bare) { return :fraction }
-  if starts_formula(cell, profile) { return :formula }
+
+  // A sign only starts a formula if it didn't start a number. By itself, it's a common placeholder.
+  if profile.signs_start_formulas and visible.bytes is ['+' | '-' | '@', _, ..] { return :formula }
+
   if profile.guesses_dates and read_date_or_time(bare, profile) is some(found) { return found }
   if is_one_of(bare, profile.true_words) { return :boolean(true) }
   if is_one_of(bare, profile.false_words) { return :boolean(false) }
@@ -46,13 +51,9 @@ pub fn read_cell(cell: Str, profile: Profile) -> Reading {
 }
 
 // Importers drop various invisible characters from the front of a cell, so none of them is trusted
-// to stop a formula. A sign by itself is a common placeholder, and has nothing to run.
-fn starts_formula(cell: Str, profile: Profile) -> Bool {
-  match cell.trim_prefix(byte_order_mark).trim_start_chars(spaces_and_controls).bytes {
-    ['=', ..] => true
-    ['+' | '-' | '@', _, ..] => profile.signs_start_formulas
-    else => false
-  }
+// to stop a formula.
+fn without_invisible_start(cell: Str) -> Str {
+  cell.trim_prefix(byte_order_mark).trim_start_chars(spaces_and_controls)
 }
 
 fn read_date_or_time(text: Str, profile: Profile) -> Reading? {
