@@ -1,5 +1,6 @@
 // The package's promises, stated of its public functions. Users can't import this file.
 
+import ./importer/numerals { parse_numeral }
 import ./safecells { Column, Profile, guard, predict, restore }
 
 pub proof fn nothing_is_read_as_a_formula(cell: Str, profile: Profile, column: Column) {
@@ -34,4 +35,47 @@ pub proof fn every_guard_is_explained(cell: Str, profile: Profile, column: Colum
   spec safe = guard(cell, profile, column)
 
   claim (safe.rescue is none) == (safe.text == cell)
+  claim if safe.rescue is some(rescue) { rescue.reading == predict(cell, profile) }
+}
+
+pub proof fn a_text_column_stays_text(cell: Str, profile: Profile) {
+  claim predict(guard(cell, profile, :text).text, profile) is :text(kept)
+    and (kept == cell or (not profile.hides_apostrophe and kept == "'" + cell))
+}
+
+pub proof fn nothing_is_read_as_a_date_or_time(cell: Str, profile: Profile, column: Column) {
+  claim predict(guard(cell, profile, column).text, profile) is :text(_) | :number(_) | :boolean(_)
+}
+
+// A minus and some digits, and then perhaps a decimal mark and any number of digits.
+spec fn is_plain_negative(cell: Str, whole_digits: Int, profile: Profile) -> Bool {
+  1 <= whole_digits < cell.size and cell[0] == '-' and every at in 1..cell.size {
+    if at == whole_digits + 1 {
+      cell[at] == if profile.decimal_mark is :point { '.' } else { ',' }
+    } else {
+      '0' <= cell[at] <= '9'
+    }
+  }
+}
+
+// However precise an importer is, a number of more than 307 digits may overflow.
+pub proof fn negative_numbers_are_left_alone(cell: Str, whole_digits: Size, profile: Profile) {
+  require is_plain_negative(cell, whole_digits, profile)
+  require whole_digits <= min(profile.precision, 307)
+
+  claim guard(cell, profile, :numeric).text == cell
+
+  plain_negatives_are_numerals(cell, whole_digits, profile)
+  prove cell.trim() == cell
+}
+
+proof fn plain_negatives_are_numerals(cell: Str, whole_digits: Size, profile: Profile) {
+  require is_plain_negative(cell, whole_digits, profile)
+
+  claim if parse_numeral(cell, profile) returns found {
+    found is some(numeral)
+      and numeral.whole.size == whole_digits
+      and numeral.exponent == 0
+      and not numeral.has_stray_mark
+  }
 }

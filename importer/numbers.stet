@@ -21,6 +21,13 @@ data Magnitude { digits: Text, power: Int }
 const zero = Magnitude { digits: "", power: 0 }
 
 pub fn read_number(text: Str, profile: Profile) -> Number? {
+  claim if parse_numeral(text, profile) is some(written)
+      and written.exponent == 0
+      and not written.has_stray_mark
+      and written.whole.size <= min(profile.precision, max_power) {
+    result is some(number) and (number.harm?.keeps_number else true)
+  }
+
   numeral = try parse_numeral(text, profile)
   exact = magnitude_of(numeral)
   kept = exact.rounded(profile.precision)
@@ -49,6 +56,8 @@ pub fn read_number(text: Str, profile: Profile) -> Number? {
 }
 
 fn magnitude_of(numeral: Numeral) -> Magnitude {
+  claim result.power <= max(numeral.whole.size - 1 + numeral.exponent, 0)
+
   written = numeral.whole + numeral.decimals
   significant = written.trim_start_chars("0")
   if significant.is_empty() { return zero }
@@ -60,6 +69,8 @@ fn magnitude_of(numeral: Numeral) -> Magnitude {
 
 // Rounds a half away from zero.
 fn Magnitude.rounded(self, precision: Size) -> Magnitude {
+  claim result.power <= max(@power + 1, 0)
+
   if @power < -max_power { return zero }
   next = @digits.get(precision) else return self
   head = @digits.first_bytes(precision)
