@@ -1,7 +1,7 @@
 // The package's promises, stated of its public functions. Users can't import this file.
 
 import ./importer/numerals { parse_numeral }
-import ./safecells { Column, Profile, guard, predict, restore }
+import ./safecells { Column, Profile, guard, guard_rows, predict, restore, restore_rows }
 
 pub proof fn nothing_is_read_as_a_formula(cell: Str, profile: Profile, column: Column) {
   claim predict(guard(cell, profile, column).text, profile) is not :formula
@@ -23,6 +23,21 @@ pub proof fn a_guarded_cell_keeps_every_character(cell: Str, profile: Profile, c
 
 pub proof fn restoring_undoes_guarding(cell: Str, profile: Profile, column: Column) {
   claim restore(guard(cell, profile, column).text) == cell
+}
+
+pub proof fn restoring_undoes_guarding_rows(
+  rows: [List<Text>],
+  profile: Profile,
+  columns: [Column],
+) {
+  claim restore_rows(guard_rows(rows, profile, columns).rows) == rows
+
+  spec safe = guard_rows(rows, profile, columns).rows
+  prove every row, cells in rows {
+    every column, cell in cells { restore(safe[row][column]) == cell }
+  }
+
+  prove every row, cells in rows { restore_rows(safe)[row] == cells }
 }
 
 pub proof fn harmless_text_is_left_alone(cell: Str, profile: Profile, column: Column) {

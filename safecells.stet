@@ -53,6 +53,17 @@ pub CellRescue is Shown {
 // Guards each cell as its column requires. Rows may differ in length, and a cell that's past the
 // end of `columns` is in a general one.
 pub fn guard_rows(rows: [List<Text>], profile: Profile, columns: [Column] = []) -> SafeRows {
+  claim result.rows.size == rows.size
+  claim every row, cells in rows {
+    result.rows[row].size == cells.size and every column, cell in cells {
+      result.rows[row][column] == guard(cell, profile, columns.get(column) else :general).text
+    }
+  }
+
+  claim every row, cells in rows {
+    every column, cell in cells { restore(result.rows[row][column]) == cell }
+  }
+
   var safe_rows = List<List<Text>>(), cell_rescues = List<CellRescue>()
   for row, cells in rows {
     safe_rows.push(guard_row(cells, row, profile, columns, edit cell_rescues))
@@ -68,6 +79,12 @@ fn guard_row(
   columns: [Column],
   edit cell_rescues: List<CellRescue>,
 ) -> List<Text> {
+  claim result.size == cells.size
+  claim every column, cell in cells { restore(result[column]) == cell }
+  claim every column, cell in cells {
+    result[column] == guard(cell, profile, columns.get(column) else :general).text
+  }
+
   var texts = List<Text>()
   for column, cell in cells {
     safe = guard(cell, profile, columns.get(column) else :general)

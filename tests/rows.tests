@@ -30,3 +30,21 @@ test "guards survive a trip through CSV" {
   for row in guard_rows(rows, american).rows { writer.write_row(row) }
   expect restore_rows(csv.rows(writer.take_text(), ',')) == rows
 }
+
+test "there's one rescue for each cell that changed, in order" (
+  picks: List<List<u8>>,
+  columns: List<Column>,
+) {
+  samples: List<Text> = ["a", "7", "-1.50", "=1", "'", "1/2"]
+  rows = picks.map(row => row.map(pick => samples[Int(pick) % samples.size]))
+  safe = guard_rows(rows, american, columns)
+
+  var changed = List<(Int, Int)>()
+  for row, cells in rows {
+    for column, cell in cells {
+      if safe.rows[row][column] != cell { changed.push((row, column)) }
+    }
+  }
+
+  expect safe.rescues.map(found => (Int(found.row), Int(found.column))) == changed
+}
