@@ -3,6 +3,9 @@
 
 pub module
 
+// Cells often come from strangers, and none of them may stop an export.
+must not panic
+
 import ./harm
 import ./importer/dates
 import ./importer/numbers
@@ -33,6 +36,8 @@ pub fn predict(cell: Str, profile: Profile) -> Reading { reading.read_cell(cell,
 
 // Returns the cell with a guard if it needs one, and otherwise unchanged.
 pub fn guard(cell: Str, profile: Profile, column: Column = :general) -> SafeCell {
+  claim terminates
+
   rescue = rescues.rescue_for(cell, profile, column)
   SafeCell { text: if rescue is none { cell } else { "'" + cell }, rescue }
 }

@@ -25,7 +25,7 @@ pub Date is Shown {
 }
 
 // A `short` field has one or two digits, and a `long` one has four.
-type Field = short(Int) | long(Int) | month_name(time.Month)
+type Field = short(u8) | long(time.Year) | month_name(time.Month)
 
 // What a field is taken for. A `full_year` has to be written with all its digits.
 type Role = day | month | year | full_year
@@ -106,8 +106,8 @@ fn cut_field(text: Str, profile: Profile) -> (Field, Str)? {
       (word, after_word) = unicode.split_prefix_where(text, unicode.is_letter)
       (:month_name(try month_called(word, profile)), after_word)
     }
-    1 | 2 => (:short(try digits.to_int()), after_digits)
-    4 => (:long(try digits.to_int()), after_digits)
+    1 | 2 => (:short(try u8.of(try digits.to_int())), after_digits)
+    4 => (:long(try time.Year.of(try digits.to_int())), after_digits)
     else => none
   }
 }
@@ -140,7 +140,7 @@ fn fit(fields: [Field], layout: [Role], profile: Profile) -> Date? {
       (:month, :short(number)) => month = number
       (:month, :month_name(number)) => month = number
       (:year, :short(number)) =>
-        year = first_short_year + (number - first_short_year).floor_mod(100)
+        year = first_short_year + (Int(number) - first_short_year).floor_mod(100)
       (:year | :full_year, :long(number)) if number >= profile.earliest_year => year = number
       else => return none
     }

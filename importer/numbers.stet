@@ -61,14 +61,17 @@ fn magnitude_of(numeral: Numeral) -> Magnitude {
   written = numeral.whole + numeral.decimals
   significant = written.trim_start_chars("0")
   if significant.is_empty() { return zero }
+  places = numeral.decimals.size + (if numeral.is_percentage { 2 } else { 0 })
   Magnitude {
     digits: significant.trim_end_chars("0"),
-    power: significant.size - 1 - numeral.decimals.size + numeral.exponent,
+    power: significant.size - 1 - places + numeral.exponent,
   }
 }
 
 // Rounds a half away from zero.
 fn Magnitude.rounded(self, precision: Size) -> Magnitude {
+  require @power < Int.max_value()
+
   claim result.power <= max(@power + 1, 0)
 
   if @power < -max_power { return zero }

@@ -6,6 +6,8 @@ import ./profile { Profile }
 
 const exponent_marks = ascii_set("eE")
 
+pub type Exponent = Int where -(1 << 56) <= it <= 1 << 56  // A Size, with either sign.
+
 // The parts of a written number.
 pub data Numeral {
   is_negative: Bool,
@@ -14,7 +16,8 @@ pub data Numeral {
   whole: Text,
   decimals: Text,
 
-  exponent: Int,
+  exponent: Exponent,
+  is_percentage: Bool = false,
 
   // Whether a group mark stood where nobody would put one, as in 3.14159 under a decimal comma.
   has_stray_mark: Bool,
@@ -39,12 +42,12 @@ pub fn is_mixed_fraction(text: Str) -> Bool {
 // An amount has at most one sign and one unit, and either may be outside the other: -$5 or $(5).
 fn parse_amount(text: Str, profile: Profile) -> Numeral? {
   (outer_sign, with_unit) = cut_amount_sign(text, profile)
-  (unit_exponent, inner) = cut_unit(trim_gaps(with_unit), profile)
+  (is_percentage, inner) = cut_unit(trim_gaps(with_unit), profile)
   (inner_sign, unsigned) = cut_amount_sign(trim_gaps(inner), profile)
   if outer_sign is not none and inner_sign is not none { return none }
 
   var numeral = try parse_unsigned(trim_gaps(unsigned), outer_sign else inner_sign, profile)
-  numeral.exponent += unit_exponent
+  numeral.is_percentage = is_percentage
   numeral
 }
 
@@ -90,14 +93,16 @@ fn cut_amount_sign(text: Str, profile: Profile) -> (Sign?, Str) {
   cut_sign(text)
 }
 
-// Returns the power of ten that the unit stands for, and the text without it.
-fn cut_unit(text: Str, profile: Profile) -> (i8, Str) {
-  if strip_either_end(text, "%") is some(rest) { return (-2, rest) }
+// Returns whether the unit is a percent sign, and the text without it.
+fn cut_unit(text: Str, profile: Profile) -> (Bool, Str) {
+  if strip_either_end(text, "%") is some(rest) { return (true, rest) }
   for symbol in profile.currency_symbols {
-    if not symbol.is_empty() and strip_either_end(text, symbol) is some(rest) { return (0, rest) }
+    if not symbol.is_empty() and strip_either_end(text, symbol) is some(rest) {
+      return (false, rest)
+    }
   }
 
-  (0, text)
+  (false, text)
 }
 
 fn strip_either_end(text: Str, part: Str) -> Str? {
@@ -105,7 +110,7 @@ fn strip_either_end(text: Str, part: Str) -> Str? {
 }
 
 // An exponent that's clamped is still far outside an importer's range, so it has the same effect.
-fn parse_exponent(text: Str) -> Int? {
+fn parse_exponent(text: Str) -> Exponent? {
   (sign, digits) = cut_sign(text)
   size: Int = try digits.bytes.parse_size_clamped()
   if sign == :minus { -size } else { size }
