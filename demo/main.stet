@@ -1,0 +1,24 @@
+// Exports a small ledger as CSV for a spreadsheet, says what was rescued, and reads the file back.
+
+import csv
+import safecells { Profile, guard_rows, restore_rows }
+
+const ledger: List<List<Text>> = [
+  ["account", "product", "balance", "comment"],
+  ["00501", "SEPT2", "-12.50", "=1+1"],
+  ["4111111111111111", "3-4", "1200", "'tis paid"],
+  ["A-17", "12E3", "-0.75", "none"],
+]
+
+fn main() {
+  safe = guard_rows(ledger, Profile.united_states(), [:text, :text, :numeric, :text])
+
+  // Guards go on before the quoting, and `for_programs` adds no marks of its own.
+  var writer = csv.Writer.for_programs(',', line_ending: :lf)
+  for row in safe.rows { writer.write_row(row) }
+  file = writer.take_text()
+
+  Console.print(file)
+  for rescue in safe.rescues { Console.print("{rescue}") }
+  Console.print("\nRestored exactly: {restore_rows(csv.rows(file, ',')) == ledger}")
+}
