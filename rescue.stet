@@ -15,9 +15,7 @@ pub type Column =
 pub data Rescue { reading: Reading, harm: Harm }
 
 pub Rescue is Shown {
-  fn text(self) -> Text {
-    "would be read as {describe(@reading)}, and {@harm.consequence}"
-  }
+  fn text(self) -> Text { "would be read as {@reading}, and {@harm.consequence}" }
 }
 
 // Returns none if the cell is safe as it is.
@@ -45,20 +43,5 @@ fn harm_to(cell: Str, reading: Reading, column: Column) -> Harm? {
       :text => number.harm else :converted
       :numeric => if number.harm is some(harm) and not harm.keeps_number { harm } else { none }
     }
-  }
-}
-
-// This never quotes the cell, so that an explanation is safe to print whatever the cell held.
-fn describe(reading: Reading) -> Text {
-  match reading {
-    :text(_) => "text"
-    :formula => "a formula"
-    :number(number) => "the number {number.value}"
-    :fraction => "a fraction"
-    :date(date) => "the date {date}"
-    :time(time) => "the time {time}"
-    :date_time(date, time) => "the time {time} on {date}"
-    :boolean(value) => "the truth value {value}"
-    :error_value => "an error value"
   }
 }

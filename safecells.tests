@@ -32,6 +32,7 @@ test "a cell that looks guarded gets a guard of its own" {
   expect restore(safe.text) == cell
 }
 
+expect "{predict("3-4", usual)}" == "the date 4 March"
 expect predict("'=1", usual) == :text("=1")
 expect predict("'=1", Profile { ..usual, hides_apostrophe: false }) == :text("'=1")
 

@@ -22,6 +22,23 @@ pub type Reading =
   | boolean(Bool)
   | error_value
 
+// This never quotes the cell, so that it's safe to print whatever the cell held.
+pub Reading is Shown {
+  fn text(self) -> Text {
+    match self {
+      :text(_) => "text"
+      :formula => "a formula"
+      :number(number) => "the number {number.value}"
+      :fraction => "a fraction"
+      :date(date) => "the date {date}"
+      :time(time) => "the time {time}"
+      :date_time(date, time) => "the time {time} on {date}"
+      :boolean(value) => "the truth value {value}"
+      :error_value => "an error value"
+    }
+  }
+}
+
 pub fn read_cell(cell: Str, profile: Profile) -> Reading {
   if cell.strip_prefix("'") is some(rest) {
     return :text(if profile.hides_apostrophe { rest } else { cell })
