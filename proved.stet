@@ -7,9 +7,15 @@ pub proof fn nothing_is_read_as_a_formula(cell: Str, profile: Profile, column: C
   claim predict(guard(cell, profile, column).text, profile) is not :formula
 }
 
-// This holds even if `predict` is wrong about what starts a formula.
+// This and the next hold even if `predict` is wrong about what starts a formula.
 pub proof fn nothing_starts_with_an_equals_sign(cell: Str, profile: Profile, column: Column) {
   claim not guard(cell, profile, column).text.starts_with("=")
+}
+
+pub proof fn no_text_starts_with_a_sign(cell: Str, profile: Profile) {
+  require profile.signs_start_formulas
+
+  claim guard(cell, profile, :text).text.bytes is not ['+' | '-' | '@', _, ..]
 }
 
 pub proof fn a_guarded_cell_keeps_every_character(cell: Str, profile: Profile, column: Column) {
@@ -43,6 +49,12 @@ pub proof fn restoring_undoes_guarding_rows(
 pub proof fn harmless_text_is_left_alone(cell: Str, profile: Profile, column: Column) {
   claim if predict(cell, profile) is :text(kept) and kept == cell and not cell.starts_with("'") {
     guard(cell, profile, column).text == cell
+  }
+}
+
+pub proof fn unguarded_text_arrives_whole(cell: Str, profile: Profile, column: Column) {
+  claim if guard(cell, profile, column).text == cell and predict(cell, profile) is :text(kept) {
+    kept == cell
   }
 }
 
