@@ -37,13 +37,6 @@ pub proof fn restoring_undoes_guarding_rows(
   columns: [Column],
 ) {
   claim restore_rows(guard_rows(rows, profile, columns).rows) == rows
-
-  spec safe = guard_rows(rows, profile, columns).rows
-  prove every row, cells in rows {
-    every column, cell in cells { restore(safe[row][column]) == cell }
-  }
-
-  prove every row, cells in rows { restore_rows(safe)[row] == cells }
 }
 
 pub proof fn harmless_text_is_left_alone(cell: Str, profile: Profile, column: Column) {
