@@ -36,6 +36,7 @@ pub fn predict(cell: Str, profile: Profile) -> Reading { reading.read_cell(cell,
 
 // Returns the cell with a guard if it needs one, and otherwise unchanged.
 pub fn guard(cell: Str, profile: Profile, column: Column = :general) -> SafeCell {
+  claim restore(result.text) == cell
   claim terminates
 
   rescue = rescues.rescue_for(cell, profile, column)
@@ -92,6 +93,10 @@ fn guard_row(
 
   var texts = List<Text>()
   for column, cell in cells {
+    // Without this, whether the proof is found depends on the details of the importer's rules.
+    invariant texts.size == column
+      and every done in 0..column { restore(texts[done]) == cells[done] }
+
     safe = guard(cell, profile, columns.get(column) else :general)
     if safe.rescue is some(rescue) { cell_rescues.push(CellRescue { row, column, rescue }) }
     texts.push(safe.text)

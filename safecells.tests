@@ -25,6 +25,12 @@ test "white space is guarded only from an importer that trims it" {
   expect guard(cell, Profile { ..usual, trims_spaces: false }).rescue is none
 }
 
+test "a byte-order mark would be lost, and hides nothing" {
+  profile = Profile { ..usual, trims_spaces: each(true, false) }
+  expect guard("\u{feff}abc", profile).rescue?.harm == :trimmed
+  expect guard("\u{feff}007", profile).rescue?.harm == :zeros_dropped
+}
+
 test "a cell that looks guarded gets a guard of its own" {
   cell = each("'", "''", "'=1+1", "'tis")
   safe = guard(cell, Profile { ..usual, hides_apostrophe: each(true, false) })

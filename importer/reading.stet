@@ -44,10 +44,14 @@ pub fn read_cell(cell: Str, profile: Profile) -> Reading {
     return :text(if profile.hides_apostrophe { rest } else { cell })
   }
 
-  visible = without_invisible_start(cell)
+  // Any cell might be the first in its file, where this mark would be dropped.
+  unmarked = cell.trim_prefix(byte_order_mark)
+
+  // Importers skip various invisible characters, so none of them is trusted to stop a formula.
+  visible = unmarked.trim_start_chars(spaces_and_controls)
   if visible.starts_with("=") { return :formula }
 
-  bare = cell.trim()
+  bare = unmarked.trim()
   if read_number(bare, profile) is some(number) {
     was_padded = bare != cell
     return :number(
@@ -64,13 +68,7 @@ pub fn read_cell(cell: Str, profile: Profile) -> Reading {
   if is_one_of(bare, profile.true_words) { return :boolean(true) }
   if is_one_of(bare, profile.false_words) { return :boolean(false) }
   if is_one_of(bare, profile.error_words) { return :error_value }
-  :text(if profile.trims_spaces { bare } else { cell })
-}
-
-// Importers drop various invisible characters from the front of a cell, so none of them is trusted
-// to stop a formula.
-fn without_invisible_start(cell: Str) -> Str {
-  cell.trim_prefix(byte_order_mark).trim_start_chars(spaces_and_controls)
+  :text(if profile.trims_spaces { bare } else { unmarked })
 }
 
 fn read_date_or_time(text: Str, profile: Profile) -> Reading? {
