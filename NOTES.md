@@ -18,6 +18,6 @@
 - An importer isn't trusted to keep a number's format, so 1,234, $5 and 50% are guarded outside a numeric column.
 - A group mark counts wherever three or more digits follow it. If it's out of place, as in -3.14159 under a decimal comma, the cell is guarded even in a numeric column.
 - Text that could be a number or a date is a number. A year of one or two digits is from 1930 to 2029, and 29 February with no year is a date.
-- A mixed fraction such as 1 1/2 is guarded in every column. TRUE and FALSE, in capitals, are left alone only in a general one.
+- A mixed fraction such as 1 1/2 is guarded in every column. A truth value is left alone only in a general one, and only if it's written just as it would be shown: as the first of the profile's words for it, in capitals.
 - A byte-order mark at the start of a cell counts as white space that every importer trims.
 - A cell that starts with an apostrophe is guarded under every profile, so that restoring needs no profile.

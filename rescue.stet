@@ -1,8 +1,7 @@
 // Decides which cells need a guard, and says why.
 
-import unicode
 import ./harm { Harm }
-import ./importer/profile { Profile }
+import ./importer/profile { Profile, shows_truth_as }
 import ./importer/reading { Reading, read_cell }
 
 // What a column is meant to hold, which decides what its cells can afford to lose.
@@ -21,19 +20,17 @@ pub Rescue is Shown {
 // Returns none if the cell is safe as it is.
 pub fn rescue_for(cell: Str, profile: Profile, column: Column) -> Rescue? {
   reading = read_cell(cell, profile)
-  harm = try harm_to(cell, reading, column)
+  harm = try harm_to(cell, reading, profile, column)
   Rescue { reading, harm }
 }
 
-fn harm_to(cell: Str, reading: Reading, column: Column) -> Harm? {
+fn harm_to(cell: Str, reading: Reading, profile: Profile, column: Column) -> Harm? {
   if cell.starts_with("'") { return :looks_guarded }
   match reading {
     :text(kept) => if kept == cell { none } else { :trimmed }
     :formula => :executed
     :fraction | :date(_) | :time(_) | :date_time(_, _) | :error_value => :converted
-
-    // A truth value is shown in capitals.
-    :boolean(_) => if column is :general and cell == unicode.upper(cell.trim()) {
+    :boolean(value) => if column is :general and shows_truth_as(profile, value, cell) {
       none
     } else {
       :converted

@@ -118,6 +118,18 @@ test "a truth value is only left alone where it's shown as it was written" {
   expect columns_that_guard("true", Profile { ..usual, true_words: [] }) == []
 }
 
+test "a truth value would lose a byte-order mark" {
+  expect columns_that_guard("\u{feff}" + each("TRUE", "FALSE")) == Column.all
+}
+
+test "a truth value would be shown as the first of its words" {
+  profile = Profile { ..usual, true_words: ["ok", "YES"], false_words: ["FALSE", "NO"] }
+  expect columns_that_guard(each("OK", "FALSE"), profile) == [:text, :numeric]
+
+  // The Kelvin sign is a capital that matches k, and isn't K.
+  expect columns_that_guard(each("YES", "NO", "ok", "O\u{212a}"), profile) == Column.all
+}
+
 test "the name of an error is guarded" {
   cell = each("#N/A", "#ref!")
   expect predict(cell, usual) == :error_value and columns_that_guard(cell) == Column.all

@@ -1,6 +1,7 @@
 part regions
 
 import time
+import unicode
 import ./characters { is_gap }
 
 pub type DateOrder = day_month_year | month_day_year | year_month_day
@@ -55,7 +56,8 @@ pub data Profile {
   // Four digits that are less than this aren't taken for a year.
   earliest_year: time.Year = 1900,
 
-  // Words that become a truth value or an error value, in any case.
+  // Words that become a truth value or an error value, in any case. A truth value is shown as the
+  // first of its words, in capitals.
   true_words: List<Text> = ["TRUE"],
   false_words: List<Text> = ["FALSE"],
   error_words: List<Text> = ["#NULL!", "#DIV/0!", "#VALUE!", "#REF!", "#NAME?", "#NUM!", "#N/A"],
@@ -68,6 +70,11 @@ pub data Profile {
 
   // Whether a leading apostrophe is dropped. Either way, it makes the cell text.
   hides_apostrophe: Bool = true,
+}
+
+pub fn shows_truth_as(profile: Profile, value: Bool, text: Str) -> Bool {
+  word = (if value { profile.true_words } else { profile.false_words }).first() else return false
+  text == unicode.upper(word)
 }
 
 internal fn Profile.is_group_mark(self, char: Char) -> Bool {
