@@ -13,7 +13,7 @@
 7. I'm told the reason for every guard.
 
 ## Other rules
-- White space, control characters and a byte-order mark in front of a formula don't make it safe. A lone +, - or @ is text.
+- Invisible characters in front of a formula don't make it safe, in any number or order. They are Unicode's white space, control characters and default-ignorable ones, such as a byte-order mark or a zero-width space. A lone +, - or @ is text.
 - A number is rounded half away from zero. It overflows at 1E+308, and becomes 0 below 1E-307.
 - An importer isn't trusted to keep a number's format, so 1,234, $5 and 50% are guarded outside a numeric column.
 - A group mark counts wherever three or more digits follow it. If it's out of place, as in -3.14159 under a decimal comma, the cell is guarded even in a numeric column.

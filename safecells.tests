@@ -1,11 +1,31 @@
 const usual = Profile { date_order: :month_day_year, decimal_mark: :point }
 
+const paddings: List<Text> = [
+  "",
+  " ",
+  "\t",
+  "\r\n",
+  "\u{0}",
+  "\u{7f}",
+  "\u{9f}",
+  "\u{a0}",
+  "\u{3000}",
+  "\u{200b}",
+  "\u{202e}",
+  "\u{feff}",
+]
+
 test "a formula is guarded, whatever invisible characters come before it" {
-  cell = each("", " ", "\t", "\r\n", "\u{0}", "\u{feff}")
+  cell = each(paddings)
+    + each(paddings)
     + each("=", "=1+1", "+A1", "-2+3", "@SUM(A1)", "-2+cmd|' /C calc'!A0")
-  safe = guard(cell, usual)
+  safe = guard(cell, Profile { ..usual, trims_spaces: each(true, false) })
   expect safe.text == "'{cell}"
   expect safe.rescue == Rescue { reading: :formula, harm: :executed }
+}
+
+test "a character that can be seen stops a formula" {
+  expect guard(each("!", "~", "¡", "é", "😀") + each("=1+1", "-A1"), usual).rescue is none
 }
 
 test "an importer may only run what starts with an equals sign" {
@@ -68,7 +88,9 @@ test "no column lets a number lose a whole digit, or a formula pass for a number
 }
 
 test "no currency symbol makes a number of a formula" {
-  expect columns_that_guard("=5", Profile { ..usual, currency_symbols: ["="] }) == Column.all
+  symbol = each("=", "@")
+  expect columns_that_guard("{symbol}5", Profile { ..usual, currency_symbols: [symbol] })
+    == Column.all
 }
 
 test "a negative number is only real with the profile's decimal mark" {

@@ -1,13 +1,13 @@
 // Works out what an importer makes of a cell.
 
 import unicode
+import ./characters { skip_invisible }
 import ./dates { Date, read_date }
 import ./numbers { Number, read_number }
 import ./numerals { is_mixed_fraction }
 import ./profile { Profile }
 import ./times { Time, cut_last_time, read_time }
 
-const spaces_and_controls = ascii_set_where(byte => byte <= ' ')
 const byte_order_mark = "\u{feff}"
 
 // What a cell is once it has been imported.
@@ -44,12 +44,16 @@ pub fn read_cell(cell: Str, profile: Profile) -> Reading {
     return :text(if profile.hides_apostrophe { rest } else { cell })
   }
 
+  // Importers skip various invisible characters, so none of them is trusted to stop a formula.
+  visible = skip_invisible(cell)
+  if visible.starts_with("=") { return :formula }
+
+  // A sign by itself is a common placeholder.
+  has_sign = profile.signs_start_formulas and visible.bytes is ['+' | '-' | '@', _, ..]
+  if has_sign and visible.starts_with("@") { return :formula }
+
   // Any cell might be the first in its file, where this mark would be dropped.
   unmarked = cell.trim_prefix(byte_order_mark)
-
-  // Importers skip various invisible characters, so none of them is trusted to stop a formula.
-  visible = unmarked.trim_start_chars(spaces_and_controls)
-  if visible.starts_with("=") { return :formula }
 
   bare = unmarked.trim()
   if read_number(bare, profile) is some(number) {
@@ -61,8 +65,8 @@ pub fn read_cell(cell: Str, profile: Profile) -> Reading {
 
   if is_mixed_fraction(bare) { return :fraction }
 
-  // A sign only starts a formula if it didn't start a number. By itself, it's a common placeholder.
-  if profile.signs_start_formulas and visible.bytes is ['+' | '-' | '@', _, ..] { return :formula }
+  // A plus or a minus only starts a formula if it didn't start a number.
+  if has_sign { return :formula }
 
   if profile.guesses_dates and read_date_or_time(bare, profile) is some(found) { return found }
   if is_one_of(bare, profile.true_words) { return :boolean(true) }
