@@ -2,6 +2,7 @@
 // text is hardly ever a number or a date.
 
 import safecells { Column, Profile, guard, predict, restore }
+import unicode
 
 const pieces: List<Text> = [
   "0",
@@ -21,7 +22,9 @@ const pieces: List<Text> = [
   ":",
   " ",
   "\t",
+  "\u{0}",
   "\u{a0}",
+  "\u{feff}",
   "e",
   "%",
   "€",
@@ -42,19 +45,72 @@ const regions: List<Profile> = [
   Profile.france(),
 ]
 
-test "the promises hold for every cell of up to three pieces" {
-  set_time_limit(120s)
-  profile = each(regions)
-  choices = pieces + [""]
-  for first in choices {
-    for second in choices {
-      for third in choices { expect_promises(first + second + third, profile) }
+data Habits {
+  signs_start_formulas: Bool = true,
+  trims_spaces: Bool = true,
+  hides_apostrophe: Bool = true,
+  guesses_dates: Bool = true,
+  reads_accounting_negatives: Bool = true,
+}
+
+fn with_habits(profile: Profile, habits: Habits) -> Profile {
+  Profile {
+    ..profile,
+    signs_start_formulas: habits.signs_start_formulas,
+    trims_spaces: habits.trims_spaces,
+    hides_apostrophe: habits.hides_apostrophe,
+    guesses_dates: habits.guesses_dates,
+    reads_accounting_negatives: habits.reads_accounting_negatives,
+  }
+}
+
+const pieces_or_nothing: List<Text> = pieces + [""]
+
+fn expect_promises_of_three_pieces(profile: Profile) {
+  for first in pieces_or_nothing {
+    for second in pieces_or_nothing {
+      for third in pieces_or_nothing { expect_promises(first + second + third, profile) }
     }
   }
 }
 
-test "the promises hold for longer cells" (picks: List<u8>) {
-  expect_promises(picks.map(pick => pieces[Int(pick) % pieces.size]).join(""), each(regions))
+test "the promises hold for every cell of up to three pieces" {
+  set_time_limit(120s)
+  expect_promises_of_three_pieces(each(regions))
+}
+
+test "the promises hold for every cell of up to three pieces, with habits turned off" {
+  set_time_limit(120s)
+  habits = each(
+    Habits { signs_start_formulas: false },
+    Habits { trims_spaces: false },
+    Habits { hides_apostrophe: false },
+    Habits { signs_start_formulas: false, trims_spaces: false, hides_apostrophe: false },
+  )
+  expect_promises_of_three_pieces(with_habits(Profile.united_states(), habits))
+}
+
+test "the promises hold for every cell of up to two pieces, with every mix of habits" {
+  set_time_limit(120s)
+  habits = Habits {
+    signs_start_formulas: each(true, false),
+    trims_spaces: each(true, false),
+    hides_apostrophe: each(true, false),
+    guesses_dates: each(true, false),
+    reads_accounting_negatives: each(true, false),
+  }
+
+  profile = with_habits(each(regions), habits)
+  for first in pieces_or_nothing {
+    for second in pieces_or_nothing { expect_promises(first + second, profile) }
+  }
+}
+
+test "the promises hold for longer cells" (picks: List<u8>, habits: Habits) {
+  cell = picks.map(pick => pieces[Int(pick) % pieces.size]).join("")
+  region = each(regions)
+  expect_promises(cell, region)
+  expect_promises(cell, with_habits(region, habits))
 }
 
 test "any text survives any profile" (cell: Text, profile: Profile, column: Column) {
@@ -73,27 +129,55 @@ fn expect_promises(cell: Str, profile: Profile) {
     safe = guard(cell, profile, column)
     expect restore(safe.text) == cell
     if safe.rescue is some(rescue) {
-      expect predict(safe.text, profile) == :text(cell)
+      expect safe.text == "'{cell}"
+      expect predict(safe.text, profile)
+        == :text(if profile.hides_apostrophe { cell } else { safe.text })
       expect "{rescue}".bytes.all(byte => byte is ' '..='~')
+      if rescue.harm is :executed { expect starts_like_a_formula(cell, profile) }
+      if rescue.reading is :text(_) { expect would_lose_a_character(cell, profile) }
     } else {
+      expect safe.text == cell
       expect_harmless(cell, profile, column)
     }
   }
 }
 
-// Judges a cell that got no guard, without asking the package what it would become.
+// The rest judge a cell without asking the package what it would become.
+
+fn starts_like_a_formula(cell: Str, profile: Profile) -> Bool {
+  (_, visible) =
+    unicode.split_prefix_where(cell, char => char is ' ' | '\t' | '\u{0}' | '\u{a0}' | '\u{feff}')
+  visible.starts_with("=")
+    or (profile.signs_start_formulas and visible.bytes is ['+' | '-' | '@', _, ..])
+}
+
+fn would_lose_a_character(cell: Str, profile: Profile) -> Bool {
+  cell.starts_with("'")
+    or cell.starts_with("\u{feff}")
+    or (profile.trims_spaces and cell != cell.trim())
+}
+
+// Whether it's one run of digits and marks, perhaps with an exponent, among signs and units.
+fn is_an_amount(text: Str) -> Bool {
+  number = unicode.trim_where(text, char => "+-()%€ \u{a0}".char_list().has(char))
+  (mantissa, exponent) = number.cut('e')
+  mantissa.bytes.any(byte => byte.is_digit())
+    and mantissa.char_list().all(char => char is '0'..='9' | '.' | ',' | ' ' | '\u{a0}')
+    and (exponent else "0").trim_prefix("-").trim_prefix("+").bytes.all(byte => byte.is_digit())
+}
+
 fn expect_harmless(cell: Str, profile: Profile, column: Column) {
-  bare = cell.trim()
+  bare = cell.trim_prefix("\u{feff}").trim()
+  if starts_like_a_formula(cell, profile) { expect column != :text and is_an_amount(bare) }
+  if would_lose_a_character(cell, profile) { expect column is :numeric and is_an_amount(bare) }
+  if profile.true_words.has(bare) { expect column is :general and cell == bare }
+  expect not profile.error_words.has(bare)
   expect not bare.starts_with("=")
-  if bare.bytes is ['+' | '-' | '@', _, ..] {
-    expect column != :text
-    expect bare.char_list().all(char => "0123456789+-.,e%€ \u{a0}".char_list().has(char))
-  }
 
   // The standard library's parser is the reference for what's a number.
   if profile.decimal_mark is :comma and cell.has('.') { return }
   with_point = cell.replace(profile.decimal_mark.symbol, ".")
-  value = with_point.trim().to_float() else return
+  value = with_point.trim_prefix("\u{feff}").trim().to_float() else return
   expect column != :text and value.is_finite()
   if column is :general {
     expect value.to_fixed(9).without_trailing_zeros() == with_point or "{value}" == with_point
