@@ -87,6 +87,11 @@ test "no column lets a number lose a whole digit, or a formula pass for a number
   expect columns_that_guard(cell) == Column.all
 }
 
+test "a number's whole digits are those before its mark, whatever its exponent" {
+  expect columns_that_guard(each("-1.2345678901234567E+16", "-1E-400")) == [:general, :text]
+  expect columns_that_guard(each("-12345678901234567e-10", "-1234567890123456%")) == Column.all
+}
+
 test "no currency symbol makes a number of a formula" {
   symbol = each("=", "@")
   expect columns_that_guard("{symbol}5", Profile { ..usual, currency_symbols: [symbol] })
