@@ -58,6 +58,18 @@ pub proof fn every_guard_is_explained(cell: Str, profile: Profile, column: Colum
   claim if safe.rescue is some(rescue) { rescue.reading == predict(cell, profile) }
 }
 
+pub proof fn the_reason_fits_the_cell(cell: Str, profile: Profile, column: Column) {
+  claim if guard(cell, profile, column).rescue is some(rescue) {
+    match rescue.reading {
+      :text(_) => rescue.harm == if cell.starts_with("'") { :looks_guarded } else { :trimmed }
+      :formula => rescue.harm is :executed
+      :number(number) => rescue.harm == (number.harm else :converted)
+        and rescue.harm is not :executed | :looks_guarded
+      else => rescue.harm is :converted
+    }
+  }
+}
+
 pub proof fn a_text_column_stays_text(cell: Str, profile: Profile) {
   claim predict(guard(cell, profile, :text).text, profile) is :text(kept)
     and (kept == cell or (not profile.hides_apostrophe and kept == "'" + cell))

@@ -37,6 +37,7 @@ pub fn predict(cell: Str, profile: Profile) -> Reading { reading.read_cell(cell,
 // Returns the cell with a guard if it needs one, and otherwise unchanged.
 pub fn guard(cell: Str, profile: Profile, column: Column = :general) -> SafeCell {
   claim restore(result.text) == cell
+  claim result.text == if result.rescue is none { cell } else { "'" + cell }
   claim terminates
 
   rescue = rescues.rescue_for(cell, profile, column)
@@ -56,6 +57,21 @@ pub CellRescue is Shown {
   fn text(self) -> Text { "row {@row + 1}, column {@column + 1} {@rescue}" }
 }
 
+// Whether it's the rescue that `guard` gives the cell in its column of these.
+spec fn CellRescue.explains(self, cells: [Text], profile: Profile, columns: [Column]) -> Bool {
+  @column < cells.size
+    and guard(cells[@column], profile, columns.get(@column) else :general).rescue == @rescue
+}
+
+// The order is strict, so no two of them are for the same cell.
+spec fn in_reading_order(found: [CellRescue]) -> Bool {
+  every at, later in found {
+    every earlier in found[..at] {
+      earlier.row < later.row or (earlier.row == later.row and earlier.column < later.column)
+    }
+  }
+}
+
 // Guards each cell as its column requires. Rows may differ in length, and a cell that's past the
 // end of `columns` is in a general one.
 pub fn guard_rows(rows: [List<Text>], profile: Profile, columns: [Column] = []) -> SafeRows {
@@ -70,8 +86,28 @@ pub fn guard_rows(rows: [List<Text>], profile: Profile, columns: [Column] = []) 
     every column, cell in cells { restore(result.rows[row][column]) == cell }
   }
 
+  // Each guarded cell has its own rescue, and there are no others.
+  claim every found in result.rescues {
+    found.row < rows.size and found.explains(rows[found.row], profile, columns)
+  }
+
+  claim every row, cells in rows {
+    every column, cell in cells {
+      if result.rows[row][column] != cell {
+        any found in result.rescues { found.row == row and found.column == column }
+      }
+    }
+  }
+
+  claim in_reading_order(result.rescues)
+
   var safe_rows = List<List<Text>>(), cell_rescues = List<CellRescue>()
   for row, cells in rows {
+    invariant in_reading_order(cell_rescues)
+    invariant every found in cell_rescues {
+      found.row < row and found.explains(rows[found.row], profile, columns)
+    }
+
     safe_rows.push(guard_row(cells, row, profile, columns, edit cell_rescues))
   }
 
@@ -89,6 +125,23 @@ fn guard_row(
   claim every column, cell in cells { restore(result[column]) == cell }
   claim every column, cell in cells {
     result[column] == guard(cell, profile, columns.get(column) else :general).text
+  }
+
+  spec earlier = old cell_rescues
+
+  claim earlier.is_prefix_of(cell_rescues)
+  claim every at in earlier.size..cell_rescues.size {
+    cell_rescues[at].row == row and cell_rescues[at].explains(cells, profile, columns)
+  }
+
+  claim every column, cell in cells {
+    if result[column] != cell {
+      any found in cell_rescues { found.row == row and found.column == column }
+    }
+  }
+
+  claim if in_reading_order(earlier) and earlier.all(found => found.row < row) {
+    in_reading_order(cell_rescues)
   }
 
   var texts = List<Text>()
