@@ -1,5 +1,6 @@
 // The package's promises, stated of its public functions. Users can't import this file.
 
+import ./importer/characters { is_unseen, skip_invisible }
 import ./importer/numerals { parse_numeral }
 import ./safecells { Column, Profile, guard, guard_rows, predict, restore, restore_rows }
 
@@ -7,15 +8,43 @@ pub proof fn nothing_is_read_as_a_formula(cell: Str, profile: Profile, column: C
   claim predict(guard(cell, profile, column).text, profile) is not :formula
 }
 
-// This and the next hold even if `predict` is wrong about what starts a formula.
-pub proof fn nothing_starts_with_an_equals_sign(cell: Str, profile: Profile, column: Column) {
-  claim not guard(cell, profile, column).text.starts_with("=")
+// Whether there are only invisible characters before the byte at `at`, or none at all.
+spec fn is_at_the_front(text: [u8], at: Int) -> Bool {
+  0 <= at < text.size and every before in 0..at {
+    if utf8_whole(text, before) { is_unseen(utf8_point(text, before)) }
+  }
 }
 
-pub proof fn no_text_starts_with_a_sign(cell: Str, profile: Profile) {
+// This and the next hold even if `predict` is wrong about what starts a formula.
+pub proof fn nothing_starts_with_an_equals_sign(
+  cell: Str,
+  profile: Profile,
+  column: Column,
+  at: Size,
+) {
+  spec text = guard(cell, profile, column).text
+
+  claim if is_at_the_front(text, at) { text[at] != '=' }
+
+  skipping_stops_at_the_front(cell, at)
+}
+
+pub proof fn no_text_starts_with_a_sign(cell: Str, profile: Profile, column: Column, at: Size) {
   require profile.signs_start_formulas
 
-  claim guard(cell, profile, :text).text.bytes is not ['+' | '-' | '@', _, ..]
+  spec text = guard(cell, profile, column).text
+
+  claim if is_at_the_front(text, at) and text.bytes[at..] is ['+' | '-' | '@', _, ..] {
+    column is not :text and text[at] != '@'
+  }
+
+  skipping_stops_at_the_front(cell, at)
+}
+
+proof fn skipping_stops_at_the_front(text: Str, at: Size) {
+  claim if is_at_the_front(text, at) and '!' <= text[at] <= '~' {
+    skip_invisible(text).bytes == text.bytes[at..]
+  }
 }
 
 pub proof fn a_guarded_cell_keeps_every_character(cell: Str, profile: Profile, column: Column) {

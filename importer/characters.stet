@@ -15,4 +15,23 @@ fn is_invisible(char: Char) -> Bool {
   char <= '\u{9f}' or char.is_space() or unicode.is_default_ignorable(char)
 }
 
-pub fn skip_invisible(text: Str) -> Str { unicode.split_prefix_where(text, is_invisible).1 }
+pub fn skip_invisible(text: Str) -> Str {
+  claim result.size <= text.size and result.bytes == text.bytes[text.size - result.size..]
+  claim every at in 0..text.size - result.size { not '!' <= text[at] <= '~' }
+  claim result.is_empty() or not is_unseen(utf8_point(result, 0))
+
+  unicode.split_prefix_where(text, is_invisible).1
+}
+
+// What the claims mean by an invisible character. It's kept apart from `is_invisible`, to check it.
+pub spec fn is_unseen(code: Int) -> Bool {
+  is_control = code is 0..=0x1f | 0x7f..=0x9f
+  is_space = code is 0x20 | 0xa0 | 0x1680 | 0x2000..=0x200a | 0x202f | 0x205f | 0x3000
+  is_line_or_paragraph_end = code is 0x2028 | 0x2029
+  is_byte_order_mark = code == 0xfeff
+  is_control
+    or is_space
+    or is_line_or_paragraph_end
+    or is_byte_order_mark
+    or unicode.is_default_ignorable_spec(code)
+}
