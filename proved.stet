@@ -2,6 +2,7 @@
 
 import ./importer/characters { is_unseen, skip_invisible }
 import ./importer/numerals { parse_numeral }
+import ./importer/spelling { around_is_transitive, is_around, is_around_at, is_the_number_in }
 import ./safecells { Column, Profile, guard, guard_rows, predict, restore, restore_rows }
 
 pub proof fn nothing_is_read_as_a_formula(cell: Str, profile: Profile, column: Column) {
@@ -29,16 +30,40 @@ pub proof fn nothing_starts_with_an_equals_sign(
   skipping_stops_at_the_front(cell, at)
 }
 
-pub proof fn no_text_starts_with_a_sign(cell: Str, profile: Profile, column: Column, at: Size) {
+pub proof fn only_a_number_starts_with_a_sign(
+  cell: Str,
+  profile: Profile,
+  column: Column,
+  at: Size,
+) {
   require profile.signs_start_formulas
 
   spec text = guard(cell, profile, column).text
 
   claim if is_at_the_front(text, at) and text.bytes[at..] is ['+' | '-' | '@', _, ..] {
-    column is not :text and text[at] != '@'
+    column is not :text
+      and text[at] != '@'
+      and any number: Str { is_the_number_in(number, text, profile) }
   }
 
   skipping_stops_at_the_front(cell, at)
+  padding_keeps_the_number(cell, profile)
+}
+
+proof fn padding_keeps_the_number(cell: Str, profile: Profile) {
+  spec unmarked = cell.trim_prefix("\u{feff}")
+
+  claim every number: Str {
+    if is_the_number_in(number, unmarked.trim(), profile) {
+      is_the_number_in(number, cell, profile)
+    }
+  } by {
+    around_is_transitive(cell, unmarked.trim(), number, profile)
+  }
+
+  prove is_around_at(cell, unmarked, cell.size - unmarked.size, profile)
+  prove is_around_at(unmarked, unmarked.trim(), spaces_from(unmarked, 0), profile)
+  around_is_transitive(cell, unmarked, unmarked.trim(), profile)
 }
 
 proof fn skipping_stops_at_the_front(text: Str, at: Size) {

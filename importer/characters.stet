@@ -7,7 +7,19 @@ pub fn has_only_digits(text: Str) -> Bool { text.bytes.all(byte => byte.is_digit
 // A gap is a space, or one of the no-break spaces that formatters put inside amounts and times.
 pub fn is_gap(char: Char) -> Bool { char is ' ' | '\u{a0}' | '\u{202f}' }
 
-pub fn trim_gaps(text: Str) -> Str { unicode.trim_where(text, is_gap) }
+pub fn trim_gaps(text: Str) -> Str {
+  claim any from in 0..=text.size - result.size {
+    text.bytes[from..from + result.size] == result.bytes and every at in 0..text.size {
+      from <= at < from + result.size or text[at] is ' ' | 128..=255
+    }
+  }
+
+  (before, rest) = unicode.split_prefix_where(text, is_gap)
+  (inner, _) = unicode.split_suffix_where(rest, is_gap)
+  prove every byte in before.bytes { byte is ' ' | 128..=255 }
+  prove text.bytes[before.size..before.size + inner.size] == inner.bytes
+  inner
+}
 
 // White space, a control, or one that takes no room, such as a byte-order mark or a direction mark.
 fn is_invisible(char: Char) -> Bool {

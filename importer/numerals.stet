@@ -1,8 +1,10 @@
 // Recognizes the ways of writing a number that an importer accepts.
 
-import unicode
 import ./characters { has_only_digits, trim_gaps }
 import ./profile { Profile }
+import ./spelling {
+  around_is_transitive, is_around, is_bare_number, is_digit_or_mark, is_exponent, is_the_number_in,
+}
 
 const exponent_marks = ascii_set("eE")
 
@@ -26,7 +28,12 @@ pub data Numeral {
 type Sign = plus | minus
 
 pub fn parse_numeral(text: Str, profile: Profile) -> Numeral? {
+  claim if result is not none {
+    any number: Str { is_the_number_in(number, text, profile) }
+  }
+
   (sign, unsigned) = cut_sign(text)
+  prove is_around(text, unsigned, profile)
   parse_unsigned(unsigned, sign, profile) else parse_amount(text, profile)
 }
 
@@ -41,10 +48,22 @@ pub fn is_mixed_fraction(text: Str) -> Bool {
 
 // An amount has at most one sign and one unit, and either may be outside the other: -$5 or $(5).
 fn parse_amount(text: Str, profile: Profile) -> Numeral? {
+  claim if result is not none {
+    any number: Str { is_the_number_in(number, text, profile) }
+  }
+
   (outer_sign, with_unit) = cut_amount_sign(text, profile)
   (is_percentage, inner) = cut_unit(trim_gaps(with_unit), profile)
   (inner_sign, unsigned) = cut_amount_sign(trim_gaps(inner), profile)
   if outer_sign is not none and inner_sign is not none { return none }
+
+  prove is_around(text, trim_gaps(unsigned), profile) by {
+    around_is_transitive(text, with_unit, trim_gaps(with_unit), profile)
+    around_is_transitive(text, trim_gaps(with_unit), inner, profile)
+    around_is_transitive(text, inner, trim_gaps(inner), profile)
+    around_is_transitive(text, trim_gaps(inner), unsigned, profile)
+    around_is_transitive(text, unsigned, trim_gaps(unsigned), profile)
+  }
 
   var numeral = try parse_unsigned(trim_gaps(unsigned), outer_sign else inner_sign, profile)
   numeral.is_percentage = is_percentage
@@ -52,6 +71,8 @@ fn parse_amount(text: Str, profile: Profile) -> Numeral? {
 }
 
 fn parse_unsigned(text: Str, sign: Sign?, profile: Profile) -> Numeral? {
+  claim if result is not none { is_bare_number(text) }
+
   (mantissa, after_e) = text.cut_in(exponent_marks)
   (grouped, after_mark) = mantissa.cut(profile.decimal_mark.byte)
   exponent = if after_e is some(written) { try parse_exponent(written) } else { 0 }
@@ -65,17 +86,48 @@ fn parse_unsigned(text: Str, sign: Sign?, profile: Profile) -> Numeral? {
 // Returns the digits, and whether a mark was stray. Importers accept a mark wherever at least three
 // digits follow it.
 fn join_groups(grouped: Str, profile: Profile) -> (Text, Bool)? {
+  claim if result is not none {
+    every byte in grouped.bytes { is_digit_or_mark(byte) }
+  }
+
+  claim if has_only_digits(grouped) { result is some((digits, false)) and digits == grouped }
+  claim if result is not none and grouped.size > 0 { '0' <= grouped[0] <= '9' }
+  claim if result is some((digits, _)) {
+    digits.bytes == grouped.bytes.filter(byte => '0' <= byte <= '9')
+  }
+
   if has_only_digits(grouped) { return (grouped, false) }
   if not has_only_digits(grouped.first_chars(1)) { return none }
 
-  groups = unicode.split_where(grouped, char => profile.is_group_mark(char))
-  var has_stray_mark = grouped.starts_with("0")
-  for index, group in groups {
-    if not has_only_digits(group) or (index > 0 and group.size < 3) { return none }
-    if group.size > 3 { has_stray_mark = true }
+  var digits = "", group_size = 0, has_stray_mark = grouped.starts_with("0")
+  spec var done = grouped.bytes[..0]
+  for char in grouped.chars {
+    invariant 0 <= group_size <= digits.size <= done.size
+    invariant done + _rest.bytes == grouped.bytes
+    invariant every byte in done { is_digit_or_mark(byte) }
+    invariant digits.bytes == done.filter(byte => '0' <= byte <= '9')
+
+    spec encoded = utf8_of(Int(char))
+    prove if char >= '\u{80}' {
+      every byte in encoded { byte >= 128 }
+    }
+
+    prove encoded.filter(byte => '0' <= byte <= '9') == if char.is_digit() { encoded } else { [] }
+    spec done = done + encoded
+
+    is_first_group = group_size == digits.size
+    if char.is_digit() {
+      digits.push_char(char)
+      group_size += 1
+      if group_size > 3 { has_stray_mark = true }
+    } else if profile.is_group_mark(char) and (is_first_group or group_size >= 3) {
+      group_size = 0
+    } else {
+      return none
+    }
   }
 
-  (groups.join(""), has_stray_mark)
+  if group_size < 3 { none } else { (digits, has_stray_mark) }
 }
 
 fn cut_sign(text: Str) -> (Sign?, Str) {
@@ -85,6 +137,8 @@ fn cut_sign(text: Str) -> (Sign?, Str) {
 }
 
 fn cut_amount_sign(text: Str, profile: Profile) -> (Sign?, Str) {
+  claim is_around(text, result.1, profile)
+
   if profile.reads_accounting_negatives {
     if text.strip_prefix("(")?.strip_suffix(")") is some(rest) { return (:minus, rest) }
     if text.strip_suffix("-") is some(rest) { return (:minus, rest) }
@@ -95,6 +149,8 @@ fn cut_amount_sign(text: Str, profile: Profile) -> (Sign?, Str) {
 
 // Returns whether the unit is a percent sign, and the text without it.
 fn cut_unit(text: Str, profile: Profile) -> (Bool, Str) {
+  claim is_around(text, result.1, profile)
+
   if strip_either_end(text, "%") is some(rest) { return (true, rest) }
   for symbol in profile.currency_symbols {
     if not symbol.is_empty() and strip_either_end(text, symbol) is some(rest) {
@@ -111,6 +167,8 @@ fn strip_either_end(text: Str, part: Str) -> Str? {
 
 // An exponent that's clamped is still far outside an importer's range, so it has the same effect.
 fn parse_exponent(text: Str) -> Exponent? {
+  claim if result is not none { is_exponent(text) }
+
   (sign, digits) = cut_sign(text)
   size: Int = try digits.bytes.parse_size_clamped()
   if sign == :minus { -size } else { size }
