@@ -1,8 +1,11 @@
 // The package's promises, stated of its public functions. Users can't import this file.
 
+import unicode
 import ./importer/characters { is_unseen, skip_invisible }
 import ./importer/numerals { parse_numeral }
-import ./importer/spelling { around_is_transitive, is_around, is_around_at, is_the_number_in }
+import ./importer/spelling {
+  around_is_transitive, decimals_of, fit_in, whole_digits_of, is_around_at, is_the_number_in,
+}
 import ./safecells { Column, Profile, guard, guard_rows, predict, restore, restore_rows }
 
 pub proof fn nothing_is_read_as_a_formula(cell: Str, profile: Profile, column: Column) {
@@ -99,9 +102,70 @@ pub proof fn harmless_text_is_left_alone(cell: Str, profile: Profile, column: Co
   }
 }
 
-pub proof fn unguarded_text_arrives_whole(cell: Str, profile: Profile, column: Column) {
-  claim if guard(cell, profile, column).text == cell and predict(cell, profile) is :text(kept) {
-    kept == cell
+pub proof fn an_unguarded_cell_arrives_as_written_or_as_a_number(
+  cell: Str,
+  profile: Profile,
+  column: Column,
+) {
+  claim if guard(cell, profile, column).text == cell {
+    match predict(cell, profile) {
+      :text(kept) => kept == cell
+      :boolean(true) =>
+        column is :general and profile.true_words is [word, ..] and cell == unicode.upper(word)
+      :boolean(false) =>
+        column is :general and profile.false_words is [word, ..] and cell == unicode.upper(word)
+      :number(number) => match column {
+        :general => number.value.replace(".", profile.decimal_mark.symbol) == cell
+          and number.value.trim_prefix("-").size <= profile.shown_width
+        :numeric => number.harm is not some(:overflowed | :mark_misread | :rounded)
+        :text => false
+      }
+      else => false
+    }
+  }
+}
+
+// This counts the cell's own digits, so it holds even if `predict` is wrong about the value.
+pub proof fn an_unguarded_number_has_room_for_its_digits(
+  cell: Str,
+  profile: Profile,
+  column: Column,
+) {
+  claim if guard(cell, profile, column).text == cell and predict(cell, profile) is :number(_) {
+    any number: Str {
+      whole = whole_digits_of(number, profile)
+      is_the_number_in(number, cell, profile)
+        and fit_in(whole, profile.precision)
+        and if column is not :numeric {
+          fit_in(whole + decimals_of(number, profile), profile.precision)
+            and whole is not ['0', _, ..]
+        }
+    }
+  }
+
+  padding_keeps_the_number(cell, profile)
+}
+
+// This holds even if `predict` is wrong about what's a number.
+pub proof fn no_code_loses_a_digit(cell: Str, profile: Profile, column: Column) {
+  require not cell.is_empty(), every byte in cell.bytes { '0' <= byte <= '9' }
+
+  claim if guard(cell, profile, column).text == cell {
+    column is not :text
+      and fit_in(cell, profile.precision)
+      and (column is :numeric or cell.bytes is not ['0', _, ..])
+  }
+
+  prove cell.trim() == cell
+
+  digits_are_a_numeral(cell, profile)
+}
+
+proof fn digits_are_a_numeral(cell: Str, profile: Profile) {
+  require not cell.is_empty(), every byte in cell.bytes { '0' <= byte <= '9' }
+
+  claim if parse_numeral(cell, profile) returns found {
+    found is some(numeral) and numeral.whole == cell
   }
 }
 

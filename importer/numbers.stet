@@ -3,6 +3,7 @@
 import ../harm { Harm }
 import ./numerals { Numeral, parse_numeral }
 import ./profile { Profile }
+import ./spelling { fit_in }
 
 // A spreadsheet's numbers run from 1E-307 to just under 1E+308.
 const max_power = 307
@@ -26,6 +27,20 @@ pub fn read_number(text: Str, profile: Profile) -> Number? {
       and not written.has_stray_mark
       and written.whole.size <= min(profile.precision, max_power) {
     result is some(number) and (number.harm?.keeps_number else true)
+  }
+
+  claim if result is some(number) {
+    parse_numeral(text, profile) is some(written)
+      and if number.harm?.keeps_number else true {
+        fit_in(written.whole, profile.precision) and not written.has_stray_mark
+      }
+  }
+
+  claim if result is some(number)
+      and number.harm is none
+      and parse_numeral(text, profile) is some(written) {
+    fit_in(written.whole.bytes + written.decimals.bytes, profile.precision)
+      and written.whole.bytes is not ['0', _, ..]
   }
 
   numeral = try parse_numeral(text, profile)
@@ -57,6 +72,7 @@ pub fn read_number(text: Str, profile: Profile) -> Number? {
 
 fn magnitude_of(numeral: Numeral) -> Magnitude {
   claim result.power <= max(numeral.whole.size - 1 + numeral.exponent, 0)
+  claim fit_in(numeral.whole.bytes + numeral.decimals.bytes, result.digits.size)
 
   written = numeral.whole + numeral.decimals
   significant = written.trim_start_chars("0")
@@ -73,6 +89,7 @@ fn Magnitude.rounded(self, precision: Size) -> Magnitude {
   require @power < Int.max_value()
 
   claim result.power <= max(@power + 1, 0)
+  claim if result == self and precision > 0 { @digits.size <= precision }
 
   if @power < -max_power { return zero }
   next = @digits.get(precision) else return self

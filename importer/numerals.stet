@@ -3,7 +3,8 @@
 import ./characters { has_only_digits, trim_gaps }
 import ./profile { Profile }
 import ./spelling {
-  around_is_transitive, is_around, is_bare_number, is_digit_or_mark, is_exponent, is_the_number_in,
+  around_is_transitive, decimals_of, whole_digits_of, is_around, is_bare_number, is_digit_or_mark,
+  is_exponent, is_the_number_in,
 }
 
 const exponent_marks = ascii_set("eE")
@@ -25,12 +26,21 @@ pub data Numeral {
   has_stray_mark: Bool,
 }
 
+pub spec fn Numeral.is_written_in(self, text: [u8], profile: Profile) -> Bool {
+  any number: Str {
+    is_the_number_in(number, text, profile) and @has_digits_of(number, profile)
+  }
+}
+
+pub spec fn Numeral.has_digits_of(self, number: [u8], profile: Profile) -> Bool {
+  @whole.bytes == whole_digits_of(number, profile)
+    and @decimals.bytes == decimals_of(number, profile)
+}
+
 type Sign = plus | minus
 
 pub fn parse_numeral(text: Str, profile: Profile) -> Numeral? {
-  claim if result is not none {
-    any number: Str { is_the_number_in(number, text, profile) }
-  }
+  claim if result is some(numeral) { numeral.is_written_in(text, profile) }
 
   (sign, unsigned) = cut_sign(text)
   prove is_around(text, unsigned, profile)
@@ -48,9 +58,7 @@ pub fn is_mixed_fraction(text: Str) -> Bool {
 
 // An amount has at most one sign and one unit, and either may be outside the other: -$5 or $(5).
 fn parse_amount(text: Str, profile: Profile) -> Numeral? {
-  claim if result is not none {
-    any number: Str { is_the_number_in(number, text, profile) }
-  }
+  claim if result is some(numeral) { numeral.is_written_in(text, profile) }
 
   (outer_sign, with_unit) = cut_amount_sign(text, profile)
   (is_percentage, inner) = cut_unit(trim_gaps(with_unit), profile)
@@ -71,7 +79,9 @@ fn parse_amount(text: Str, profile: Profile) -> Numeral? {
 }
 
 fn parse_unsigned(text: Str, sign: Sign?, profile: Profile) -> Numeral? {
-  claim if result is not none { is_bare_number(text) }
+  claim if result is some(numeral) {
+    is_bare_number(text) and numeral.has_digits_of(text, profile)
+  }
 
   (mantissa, after_e) = text.cut_in(exponent_marks)
   (grouped, after_mark) = mantissa.cut(profile.decimal_mark.byte)

@@ -20,6 +20,26 @@ pub spec fn mantissa_of(number: [u8]) -> [u8] {
   number[..number.find_where(byte => byte is 'e' | 'E') else number.size]
 }
 
+// The digits on each side of the decimal mark.
+pub spec fn whole_digits_of(number: [u8], profile: Profile) -> [u8] {
+  mantissa_of(number).cut(mark_of(profile)).0.filter(byte => '0' <= byte <= '9')
+}
+
+pub spec fn decimals_of(number: [u8], profile: Profile) -> [u8] {
+  mantissa_of(number).cut(mark_of(profile)).1 else []
+}
+
+spec fn mark_of(profile: Profile) -> u8 {
+  if profile.decimal_mark is :point { '.' } else { ',' }
+}
+
+// Whether an importer that keeps this many significant digits would have only zeros to drop.
+pub spec fn fit_in(digits: [u8], precision: Int) -> Bool {
+  every first in 0..digits.size {
+    every last in first + precision..digits.size { digits[first] == '0' or digits[last] == '0' }
+  }
+}
+
 // The bytes over 127 stand for the no-break spaces and the curly apostrophe.
 pub spec fn is_digit_or_mark(byte: u8) -> Bool {
   byte is '0'..='9' | '.' | ',' | ' ' | '\'' | 128..=255
