@@ -67,6 +67,20 @@ fn explanation(cell: Str) -> Text? { guard(cell, usual).rescue.map(rescue => "{r
 expect explanation("=1+1") == "would be read as a formula, and the importer would run it"
 expect explanation("007") == "would be read as the number 7, and its leading zeros would be lost"
 
+test explanation {
+  "1e999"               => "would be read as the number inf, and it's too large for the importer to hold"
+  "0,125"               => "would be read as the number 125, and a mark in it would be taken for a thousands separator"
+  "0.30000000000000004" => "would be read as the number 0.3, and its last decimal places would be rounded away"
+  "123456789012"        => "would be read as the number 123456789012, and it's too long to be shown and saved in full"
+  " a"                  => "would be read as text, and the white space around it would be lost"
+  "1 1/2"               => "would be read as a fraction, and it would no longer be text"
+  "true"                => "would be read as the truth value true, and it would no longer be text"
+  "#N/A"                => "would be read as an error value, and it would no longer be text"
+}
+
+expect Harm.all.filter(harm => not harm.keeps_number)
+  == [:executed, :overflowed, :mark_misread, :rounded, :looks_guarded]
+
 fn columns_that_guard(cell: Str, profile: Profile = usual) -> List<Column> {
   Column.all.filter(column => guard(cell, profile, column).text != cell)
 }
@@ -133,7 +147,7 @@ expect explanation("1/8/27 9 pm")
 expect explanation("John 3:16") is none
 
 test "a mixed fraction is guarded" {
-  cell = each("1 1/2", "-0 3/4")
+  cell = each("1 1/2", "1  1/2", "-0 3/4")
   expect predict(cell, usual) == :fraction and columns_that_guard(cell) == Column.all
   expect columns_that_guard(each("1 1/0", "1 /", "1 1/2 cups")) == []
 }
@@ -184,4 +198,24 @@ test "each region has its own dangers" {
   expect regions_that_guard(each("1 234", "1 AOÛT", "faux")) == "FR"
   expect regions_that_guard(each("May 4", "true")) == "US UK"
   expect regions_that_guard("-1.234,50 €", :numeric) == "US UK FR"
+}
+
+test "each region knows all of its months" {
+  (profile, names) = each(
+    (
+      Profile.united_kingdom(),
+      "january february march april may june july august september october november december",
+    ),
+    (
+      Profile.germany(),
+      "januar februar märz april mai juni juli august september oktober november dezember",
+    ),
+    (
+      Profile.france(),
+      "janvier février mars avril mai juin juillet août septembre octobre novembre décembre",
+    ),
+  )
+  for index, name in names.words().list() {
+    expect predict("5 {name}", profile) is :date(date) and date.month == index + 1
+  }
 }

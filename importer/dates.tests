@@ -59,11 +59,12 @@ test "the profile says which months have names" {
 }
 
 test "the profile says whether dots separate dates" {
-  text = each("1.2.3", "1.2.")
+  text = each("1.2.3", "1.2.", "1/2.")
   expect shown(text) is not none
   expect shown(text, Profile { ..american, dots_separate_dates: false }) is none
 }
 
+expect shown("1900-01-01") == "1 January 1900"
 expect shown("1899-12-31") is none
 expect shown("1899-12-31", Profile { ..american, earliest_year: 1583 }) == "31 December 1899"
 

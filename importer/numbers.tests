@@ -93,6 +93,15 @@ test "an amount has at most one sign and one unit" {
   expect read_number(each("-(5)", "-5-", "$5%", "$5$", "$", "%", "()", "(5", "5 kr"), usual) is none
 }
 
+test "a gap may stand between any two parts of an amount" {
+  expect outcome(each("- $5", "$ -5", "$- 5", "-$ 5", "( $ 5 )", "5 € -")) == ("-5", :reformatted)
+}
+
+test "a value is spelled with zeros up to a power of 24" {
+  expect outcome("1e24").0 == "1{"0".repeat(24)}" and outcome("1e25").0 == "1E+25"
+  expect outcome("1e-24").0 == "0.{"0".repeat(23)}1" and outcome("1e-25").0 == "1E-25"
+}
+
 expect outcome("12.5%") == ("0.125", :reformatted)
 expect outcome("5 kr", Profile { ..usual, currency_symbols: ["", "kr"] }) == ("5", :reformatted)
 

@@ -3,6 +3,7 @@ fn shown(text: Str) -> Text? { read_time(text).map(time => "{time}") }
 expect shown("16:9") == "16:09:00"
 expect shown(each("01:02:03", "1:2:3.456", "1:2:3,456")) == "1:02:03"
 expect shown("2:03.5") == "0:02:03"
+expect shown("9999:00") == "9999:00:00"
 expect shown("100:75") == "101:15:00"
 
 expect shown(each("9 pm", "9PM", "9 p", "9:00p", "9:00\u{202f}PM")) == "21:00:00"
