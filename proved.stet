@@ -4,7 +4,7 @@ import unicode
 import ./importer/characters { is_unseen, skip_invisible }
 import ./importer/numerals { parse_numeral }
 import ./importer/spelling {
-  around_is_transitive, decimals_of, fit_in, whole_digits_of, is_around_at, is_the_number_in,
+  around_is_transitive, decimals_of, fit_in, is_around_at, is_the_number_in, whole_digits_of,
 }
 import ./safecells { Column, Profile, guard, guard_rows, predict, restore, restore_rows }
 
@@ -60,11 +60,8 @@ proof fn padding_keeps_the_number(cell: Str, profile: Profile) {
     if is_the_number_in(number, unmarked.trim(), profile) {
       is_the_number_in(number, cell, profile)
     }
-  } by {
-    around_is_transitive(cell, unmarked.trim(), number, profile)
   }
 
-  prove is_around_at(cell, unmarked, cell.size - unmarked.size, profile)
   prove is_around_at(unmarked, unmarked.trim(), spaces_from(unmarked, 0), profile)
   around_is_transitive(cell, unmarked, unmarked.trim(), profile)
 }
@@ -155,8 +152,6 @@ pub proof fn no_code_loses_a_digit(cell: Str, profile: Profile, column: Column) 
       and fit_in(cell, profile.precision)
       and (column is :numeric or cell.bytes is not ['0', _, ..])
   }
-
-  prove cell.trim() == cell
 
   digits_are_a_numeral(cell, profile)
 }

@@ -103,7 +103,6 @@ pub fn guard_rows(rows: [List<Text>], profile: Profile, columns: [Column] = []) 
 
   var safe_rows = List<List<Text>>(), cell_rescues = List<CellRescue>()
   for row, cells in rows {
-    invariant in_reading_order(cell_rescues)
     invariant every found in cell_rescues {
       found.row < row and found.explains(rows[found.row], profile, columns)
     }

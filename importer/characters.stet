@@ -17,7 +17,6 @@ pub fn trim_gaps(text: Str) -> Str {
   (before, rest) = unicode.split_prefix_where(text, is_gap)
   (inner, _) = unicode.split_suffix_where(rest, is_gap)
   prove every byte in before.bytes { byte is ' ' | 128..=255 }
-  prove text.bytes[before.size..before.size + inner.size] == inner.bytes
   inner
 }
 

@@ -3,8 +3,8 @@
 import ./characters { has_only_digits, trim_gaps }
 import ./profile { Profile }
 import ./spelling {
-  around_is_transitive, decimals_of, whole_digits_of, is_around, is_bare_number, is_digit_or_mark,
-  is_exponent, is_the_number_in,
+  around_is_transitive, decimals_of, is_around, is_bare_number, is_digit_or_mark, is_exponent,
+  is_the_number_in, whole_digits_of,
 }
 
 const exponent_marks = ascii_set("eE")
@@ -43,7 +43,6 @@ pub fn parse_numeral(text: Str, profile: Profile) -> Numeral? {
   claim if result is some(numeral) { numeral.is_written_in(text, profile) }
 
   (sign, unsigned) = cut_sign(text)
-  prove is_around(text, unsigned, profile)
   parse_unsigned(unsigned, sign, profile) else parse_amount(text, profile)
 }
 
@@ -112,7 +111,6 @@ fn join_groups(grouped: Str, profile: Profile) -> (Text, Bool)? {
   var digits = "", group_size = 0, has_stray_mark = grouped.starts_with("0")
   spec var done = grouped.bytes[..0]
   for char in grouped.chars {
-    invariant 0 <= group_size <= digits.size <= done.size
     invariant done + _rest.bytes == grouped.bytes
     invariant every byte in done { is_digit_or_mark(byte) }
     invariant digits.bytes == done.filter(byte => '0' <= byte <= '9')
@@ -122,7 +120,6 @@ fn join_groups(grouped: Str, profile: Profile) -> (Text, Bool)? {
       every byte in encoded { byte >= 128 }
     }
 
-    prove encoded.filter(byte => '0' <= byte <= '9') == if char.is_digit() { encoded } else { [] }
     spec done = done + encoded
 
     is_first_group = group_size == digits.size
