@@ -38,7 +38,7 @@ Formulas, dates and the like are guarded everywhere. The kind of column decides 
 |-|-|-|-|-|
 | `:text` | never | guarded | guarded | guarded |
 | `:general` | if it's shown as it was written | left alone | guarded | guarded |
-| `:numeric` | if it keeps its value, apart from decimal places beyond the importer's precision | left alone | left alone | guarded |
+| `:numeric` | if it keeps its value, apart from digits after its decimal mark that the importer has no room for | left alone | left alone | guarded |
 
 ## Profiles
 Start from `Profile.united_states()`, `united_kingdom()`, `germany()` or `france()`, and change what differs, as in `Profile { ..Profile.france(), trims_spaces: false }`. Or give just the two habits that have no default: `Profile { date_order: :year_month_day, decimal_mark: :point }`. importer/profile.stet describes the others, such as the precision, the currency symbols and the months' names.
@@ -49,18 +49,37 @@ Start from `Profile.united_states()`, `united_kingdom()`, `germany()` or `france
 - A spreadsheet's limits on the size of a cell or a sheet aren't modeled, as no guard can lift them.
 
 ## What's proved
-"Read as" means by `predict`, the package's model of an importer. These hold for every cell and profile (proved.stet):
+These hold for every cell and profile. The claims are in proved.stet and safecells.stet. "Read as" means by `predict`, the package's model of an importer, so a sentence with those words is only as good as the model.
+
+**Formulas**
 - No safe text is read as a formula, a date or a time. In a text column, all of it is read as text.
-- Whatever the model says, no safe text starts with `=`. If signs start formulas, none in a text column starts with `+`, `-` or `@` and has more after it.
-- A guarded cell is read as text with all its characters, behind the apostrophe if the importer shows that.
+- Whatever the model says, no safe text starts with `=`, even behind invisible characters. Those are Unicode's white space, controls and default-ignorable characters, such as a byte-order mark.
+- If signs start formulas, the same goes for `@` with more after it, and in a text column for `+` and `-`. In other columns, such a text is one run of digits and marks, perhaps with an exponent. Around it there are only signs, brackets, `%`, spaces, controls and characters of the profile's currency symbols. The proof lets any character outside ASCII pass for a mark or a space.
+
+**Guards**
+- A guard is one apostrophe in front. A guarded cell is read as text with all its characters, behind the apostrophe if the importer shows that.
 - Restoring gives back every cell and table exactly, including cells that already looked guarded.
 - A numeric column leaves alone a minus followed by digits, with or without decimals, if the digits before the decimal mark are within the profile's precision (and at most 307).
-- A cell that would be read as text is left alone if it would arrive whole and doesn't start with an apostrophe, and is guarded if it wouldn't arrive whole.
-- `guard` gives a rescue exactly when it changes the cell, and the rescue holds the prediction. `guard_rows` gives each cell the text that `guard` would.
-- No input makes the package panic, and `guard` always ends.
+- A cell that would be read as text is left alone if it would arrive whole and doesn't start with an apostrophe.
+
+**Cells with no guard**
+- Each is read as text with all its characters, as a truth value or as a number.
+- A truth value is in a general column, and is written as the first of the profile's words for it, in capitals.
+- A number in a general column is written exactly as its predicted value, and fits the shown width. It has no leading zero, and all its significant digits fit the precision.
+- In a number in a numeric column, the significant digits before the decimal mark fit the precision. The model found no overflow and no stray group mark.
+- Whatever the model says, a cell that's all digits is guarded if it has more significant digits than the precision, or a leading zero outside a numeric column.
+
+**Rescues**
+- `guard` gives a rescue exactly when it changes the cell. The rescue holds the prediction, and a harm that fits that kind of reading.
+- `guard_rows` gives each cell the text that `guard` would. Each guarded cell has exactly one rescue, which has its position and the reason that `guard` would give. There are no others, and they're in reading order.
+
+No input makes the package panic, and `guard` always ends.
 
 ## What's only tested
-- Which cells are numbers, dates, times and so on, and their values. The rules follow how spreadsheets are commonly known to behave. **They haven't been compared with a running spreadsheet,** so try your profile on yours.
-- Which harm a number suffers, and so that one with no guard keeps its spelling or its value.
+- Which cells are numbers, dates, times and so on, apart from the plain numbers above. The rules follow how spreadsheets are commonly known to behave. **They haven't been compared with a running spreadsheet,** so try your profile on yours.
+- A number's predicted value, with its sign, exponent, percent sign, rounding and overflow. tests/amounts.tests compares that, and whether it's guarded, with exact arithmetic.
+- Which group marks are stray, which of its harms a number's rescue names, and the values of dates and times.
 - That other negative numbers, such as `-1,234.50`, `-1e-3` and `(5)`, are left alone in a numeric column.
-- The words of each explanation, and the positions of a table's rescues.
+- The words of each explanation.
+
+tests/promises.tests also judges cells that are built from troublesome pieces, without the model's help, under the four regions' profiles and with their habits turned off.
