@@ -45,6 +45,13 @@ test "white space is guarded only from an importer that trims it" {
   expect guard(cell, Profile { ..usual, trims_spaces: false }).rescue is none
 }
 
+test "a guarded cell keeps its last white space where the apostrophe is a character like any other" {
+  profile = Profile { ..usual, trims_spaces: true, hides_apostrophe: false }
+  cell = each("a ", "007\t", "=1\r\n", " ")
+  imported = copy guard(cell, profile).text.trim()
+  expect restore(imported) == cell
+}
+
 test "a byte-order mark would be lost, and hides nothing" {
   profile = Profile { ..usual, trims_spaces: each(true, false) }
   expect guard("\u{feff}abc", profile).rescue?.harm == :trimmed
