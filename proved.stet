@@ -81,6 +81,20 @@ pub proof fn a_guarded_cell_keeps_every_character(cell: Str, profile: Profile, c
   }
 }
 
+// An importer that shows the apostrophe treats a guarded cell like any other text. This holds even
+// if `predict` is wrong about that.
+pub proof fn trimming_takes_nothing_from_a_guarded_cell(
+  cell: Str,
+  profile: Profile,
+  column: Column,
+) {
+  require profile.trims_spaces, not profile.hides_apostrophe
+
+  spec text = guard(cell, profile, column).text
+
+  claim if text != cell { text.trim() == text }
+}
+
 pub proof fn restoring_undoes_guarding(cell: Str, profile: Profile, column: Column) {
   claim restore(guard(cell, profile, column).text) == cell
 }
