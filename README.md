@@ -1,5 +1,5 @@
 # safecells
-A Stet package that predicts which exported strings a spreadsheet would turn into dates, numbers or formulas, and guards only those that would suffer. A guard is one apostrophe in front. Each comes with an explanation, and can be taken off again.
+A Stet package that predicts which exported strings a spreadsheet would turn into dates, numbers or formulas, and guards only those that would suffer. A guard is an apostrophe in front. Each comes with an explanation, and can be taken off again.
 
 Add it to a program with `stet add PATH/TO/safecells local/safecells`.
 
@@ -43,6 +43,9 @@ Formulas, dates and the like are guarded everywhere. The kind of column decides 
 ## Profiles
 Start from `Profile.united_states()`, `united_kingdom()`, `germany()` or `france()`, and change what differs, as in `Profile { ..Profile.france(), trims_spaces: false }`. Or give just the two habits that have no default: `Profile { date_order: :year_month_day, decimal_mark: :point }`. importer/profile.stet describes the others, such as the precision, the currency symbols and the months' names.
 
+## White space at the end of a cell
+An importer that shows the apostrophe and trims text would still take the space off `'007 `. Under such a profile, a backtick closes the cell, as in `` '007 ` ``. Under any profile, a guarded cell that already ends in white space and backticks gets one more, so that `restore` can tell them apart.
+
 ## What's left to you
 - Guard first, and then quote with a CSV writer that adds no marks of its own. Use the importer's separator, since one that splits a cell in two finds a second half with no guard.
 - Give `restore` the text as it was exported. Some importers show the apostrophe and save it again. Others hide it, and so have already taken the guard off.
@@ -57,7 +60,7 @@ These hold for every cell and profile. The claims are in proved.stet and safecel
 - If signs start formulas, the same goes for `@` with more after it, and in a text column for `+` and `-`. In other columns, such a text is one run of digits and marks, perhaps with an exponent. Around it there are only signs, brackets, `%`, spaces, controls and characters of the profile's currency symbols. The proof lets any character outside ASCII pass for a mark or a space.
 
 **Guards**
-- A guard is one apostrophe in front. A guarded cell is read as text with all its characters, behind the apostrophe if the importer shows that.
+- A guard is one apostrophe in front, and a closing backtick only in the cases above. A guarded cell is read as text with all its characters. Whatever the model says, an importer that shows the apostrophe finds no white space to trim.
 - Restoring gives back every cell and table exactly, including cells that already looked guarded.
 - A numeric column leaves alone a minus followed by digits, with or without decimals, if the digits before the decimal mark are within the profile's precision (and at most 307).
 - A cell that would be read as text is left alone if it would arrive whole and doesn't start with an apostrophe.

@@ -72,12 +72,34 @@ proof fn skipping_stops_at_the_front(text: Str, at: Size) {
   }
 }
 
+// Whether it ends in white space and then any number of backticks, or none.
+spec fn ends_in_space_or_closed(cell: [u8]) -> Bool {
+  any at in 0..cell.size {
+    cell[at] is ' ' | '\t' | '\n' | '\r' | 0x0c
+      and every after in at + 1..cell.size { cell[after] == '`' }
+  }
+}
+
+pub proof fn a_guard_is_an_apostrophe_and_seldom_a_backtick(
+  cell: Str,
+  profile: Profile,
+  column: Column,
+) {
+  spec text = guard(cell, profile, column).text
+
+  claim text == cell or text == "'" + cell or text == "'" + cell + "`"
+  claim if text == "'" + cell + "`" {
+    ends_in_space_or_closed(cell)
+      and (cell.ends_with("`") or (profile.trims_spaces and not profile.hides_apostrophe))
+  }
+}
+
 pub proof fn a_guarded_cell_keeps_every_character(cell: Str, profile: Profile, column: Column) {
   spec safe = guard(cell, profile, column)
 
   claim if safe.text != cell {
     predict(safe.text, profile) is :text(kept)
-      and kept == if profile.hides_apostrophe { cell } else { "'" + cell }
+      and safe.text == if profile.hides_apostrophe { "'" + kept } else { kept }
   }
 }
 
@@ -198,8 +220,10 @@ pub proof fn the_reason_fits_the_cell(cell: Str, profile: Profile, column: Colum
 }
 
 pub proof fn a_text_column_stays_text(cell: Str, profile: Profile) {
-  claim predict(guard(cell, profile, :text).text, profile) is :text(kept)
-    and (kept == cell or (not profile.hides_apostrophe and kept == "'" + cell))
+  spec text = guard(cell, profile, :text).text
+
+  claim predict(text, profile) is :text(kept)
+    and text == if text != cell and profile.hides_apostrophe { "'" + kept } else { kept }
 }
 
 pub proof fn nothing_is_read_as_a_date_or_time(cell: Str, profile: Profile, column: Column) {

@@ -1,11 +1,12 @@
 // Predicts which exported strings a spreadsheet would turn into dates, numbers or formulas, and
-// guards those that would suffer. A guard is one apostrophe in front, and `restore` takes it off.
+// guards those that would suffer. A guard is an apostrophe in front, and `restore` takes it off.
 
 pub module
 
 // Cells often come from strangers, and none of them may stop an export.
 must not panic
 
+import ./guards
 import ./harm
 import ./importer/dates
 import ./importer/numbers
@@ -37,15 +38,15 @@ pub fn predict(cell: Str, profile: Profile) -> Reading { reading.read_cell(cell,
 // Returns the cell with a guard if it needs one, and otherwise unchanged.
 pub fn guard(cell: Str, profile: Profile, column: Column = :general) -> SafeCell {
   claim restore(result.text) == cell
-  claim result.text == if result.rescue is none { cell } else { "'" + cell }
+  claim (result.rescue is none) == (result.text == cell)
   claim terminates
 
   rescue = rescues.rescue_for(cell, profile, column)
-  SafeCell { text: if rescue is none { cell } else { "'" + cell }, rescue }
+  SafeCell { text: if rescue is none { cell } else { guards.put_on(cell, profile) }, rescue }
 }
 
 // Returns the original of a text that came from `guard`, whichever profile that was given.
-pub fn restore(safe_text: Str) -> Str { safe_text.trim_prefix("'") }
+pub fn restore(safe_text: Str) -> Str { guards.take_off(safe_text) }
 
 // The rows to export, and a rescue for each cell that was guarded, in reading order.
 pub data SafeRows { rows: List<List<Text>>, rescues: List<CellRescue> }

@@ -52,6 +52,22 @@ test "a guarded cell keeps its last white space where the apostrophe is a charac
   expect restore(imported) == cell
 }
 
+test "a backtick closes a cell only where its last white space would be trimmed" {
+  shows = Profile { ..usual, hides_apostrophe: false }
+  expect predict("'a ", shows) == :text("'a")
+  expect guard("007 ", shows).text == "'007 `"
+  expect guard(" 007", shows).text == "' 007"
+  expect guard("007 ", each(usual, Profile { ..shows, trims_spaces: false })).text == "'007 "
+}
+
+test "a guarded cell that looks closed keeps its own backticks" {
+  profile = Profile { ..usual, hides_apostrophe: each(true, false) }
+  cell = each("=a `", "'a ``", " `")
+  expect guard(cell, profile).text == "'{cell}`" and restore("'{cell}`") == cell
+  expect guard("=`a`", profile).text == "'=`a`" and restore("'=`a`") == "=`a`"
+  expect guard("a `", profile).text == "a `" and restore("a `") == "a `"
+}
+
 test "a byte-order mark would be lost, and hides nothing" {
   profile = Profile { ..usual, trims_spaces: each(true, false) }
   expect guard("\u{feff}abc", profile).rescue?.harm == :trimmed

@@ -68,7 +68,8 @@ pub data Profile {
   // Whether text loses the white space around it.
   trims_spaces: Bool = true,
 
-  // Whether a leading apostrophe is dropped. Either way, it makes the cell text.
+  // Whether a leading apostrophe is dropped, and the rest kept just as it is. If not, the cell is
+  // ordinary text that starts with an apostrophe.
   hides_apostrophe: Bool = true,
 }
 

@@ -41,7 +41,8 @@ pub Reading is Shown {
 
 pub fn read_cell(cell: Str, profile: Profile) -> Reading {
   if cell.strip_prefix("'") is some(rest) {
-    return :text(if profile.hides_apostrophe { rest } else { cell })
+    if profile.hides_apostrophe { return :text(rest) }
+    return :text(if profile.trims_spaces { cell.trim() } else { cell })
   }
 
   // Importers skip various invisible characters, so none of them is trusted to stop a formula.

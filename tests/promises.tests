@@ -16,6 +16,7 @@ const pieces: List<Text> = [
   "=",
   "@",
   "'",
+  "`",
   ".",
   ",",
   "/",
@@ -129,9 +130,10 @@ fn expect_promises(cell: Str, profile: Profile) {
     safe = guard(cell, profile, column)
     expect restore(safe.text) == cell
     if safe.rescue is some(rescue) {
-      expect safe.text == "'{cell}"
+      inside = if needs_closing(cell, profile) { "{cell}`" } else { "{cell}" }
+      expect safe.text == "'{inside}"
       expect predict(safe.text, profile)
-        == :text(if profile.hides_apostrophe { cell } else { safe.text })
+        == :text(if profile.hides_apostrophe { inside } else { safe.text })
       expect "{rescue}".bytes.all(byte => byte is ' '..='~')
       if rescue.harm is :executed { expect starts_like_a_formula(cell, profile) }
       if rescue.reading is :text(_) { expect would_lose_a_character(cell, profile) }
@@ -149,6 +151,12 @@ fn starts_like_a_formula(cell: Str, profile: Profile) -> Bool {
     unicode.split_prefix_where(cell, char => char is ' ' | '\t' | '\u{0}' | '\u{a0}' | '\u{feff}')
   visible.starts_with("=")
     or (profile.signs_start_formulas and visible.bytes is ['+' | '-' | '@', _, ..])
+}
+
+fn needs_closing(cell: Str, profile: Profile) -> Bool {
+  (body, backticks) = unicode.split_suffix_where(cell, char => char == '`')
+  body.bytes.last() is some(' ' | '\t')
+    and (backticks != "" or (profile.trims_spaces and not profile.hides_apostrophe))
 }
 
 fn would_lose_a_character(cell: Str, profile: Profile) -> Bool {
