@@ -113,6 +113,12 @@ test "a number that arrives as it was written is only guarded in a text column" 
   expect guard("42", usual, :text).rescue?.harm == :converted
 }
 
+test "a code that looks like an exponent is guarded, however large the exponent is" {
+  cell = each("5E-20", "5E-30", "2E-45", "1E+24", "1E+25", "-1.5E+300")
+  expect columns_that_guard(cell) == [:general, :text]
+  expect guard(cell, usual).rescue?.harm == :reformatted
+}
+
 test "a numeric column leaves a number alone however it's written" {
   cell =
     each("-1.50", "-007", "+5", " -5 ", "-1e-3", "-.5", "-123456789012345", "-0.30000000000000004")
