@@ -158,6 +158,22 @@ pub proof fn an_unguarded_cell_arrives_as_written_or_as_a_number(
   }
 }
 
+// No importer is trusted to keep a format. This looks at the cell itself, and not at how `predict`
+// spells its value.
+pub proof fn only_a_plain_number_is_left_alone_outside_a_numeric_column(
+  cell: Str,
+  profile: Profile,
+  column: Column,
+) {
+  require column is not :numeric
+
+  claim if guard(cell, profile, column).text == cell and predict(cell, profile) is :number(_) {
+    every at, byte in cell.bytes {
+      '0' <= byte <= '9' or byte == profile.decimal_mark.byte or (at == 0 and byte == '-')
+    }
+  }
+}
+
 // This counts the cell's own digits, so it holds even if `predict` is wrong about the value.
 pub proof fn an_unguarded_number_has_room_for_its_digits(
   cell: Str,
