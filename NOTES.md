@@ -18,7 +18,7 @@
 - Invisible characters in front of a formula don't make it safe, in any number or order. They are Unicode's white space, control characters and default-ignorable ones, such as a byte-order mark or a zero-width space. A lone +, - or @ is text.
 - No currency symbol makes a number of a cell that starts with =, or with @ where signs start formulas.
 - A number is rounded half away from zero. It overflows at 1E+308, and becomes 0 below 1E-307.
-- An importer isn't trusted to keep a number's format, so 1,234, $5 and 50% are guarded outside a numeric column.
+- An importer isn't trusted to keep a number's format, so 1,234, $5, 50% and 5E-30 are guarded outside a numeric column.
 - A group mark counts wherever three or more digits follow it. If it's out of place, as in -3.14159 under a decimal comma, the cell is guarded even in a numeric column.
 - Text that could be a number or a date is a number. A year of one or two digits is from 1930 to 2029, and 29 February with no year is a date.
 - A mixed fraction such as 1 1/2 is guarded in every column. A truth value is left alone only in a general one, and only if it's written just as it would be shown: as the first of the profile's words for it, in capitals.

@@ -59,7 +59,7 @@ pub fn read_number(text: Str, profile: Profile) -> Number? {
     :decimals_rounded
   } else if numeral.whole.size > 1 and numeral.whole.starts_with("0") {
     :zeros_dropped
-  } else if value.replace(".", profile.decimal_mark.symbol) != text {
+  } else if not is_plain(text, profile) or value.replace(".", profile.decimal_mark.symbol) != text {
     :reformatted
   } else if spelled.size > profile.shown_width {
     :shortened
@@ -68,6 +68,11 @@ pub fn read_number(text: Str, profile: Profile) -> Number? {
   }
 
   Number { value, harm }
+}
+
+// An importer has its own format for anything else, even an exponent that's written as in `value`.
+fn is_plain(text: Str, profile: Profile) -> Bool {
+  text.trim_prefix("-").bytes.all(byte => byte.is_digit() or byte == profile.decimal_mark.byte)
 }
 
 fn magnitude_of(numeral: Numeral) -> Magnitude {

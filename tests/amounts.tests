@@ -93,6 +93,7 @@ fn expect_its_number(
   whole_part = units(whole, "", 0)
   keeps_whole_part = not is_too_large and rounded(whole_part, precision) == whole_part
   is_shown_as_written = kept == exact
+    and exponent is none
     and number.value.replace(".", profile.decimal_mark.symbol) == cell
     and unsigned.size <= profile.shown_width
 
