@@ -135,6 +135,12 @@ test "a number's whole digits are those before its mark, whatever its exponent" 
   expect columns_that_guard(each("-12345678901234567e-10", "-1234567890123456%")) == Column.all
 }
 
+test "no column lets a number vanish" {
+  cell = each("1E-400", "3.2e-310", "-1E-400", "0.{"0".repeat(307)}1", "1e-306%")
+  expect columns_that_guard(cell) == Column.all
+  expect columns_that_guard(each("1E-307", "-1E-307", "0E-400")) == [:general, :text]
+}
+
 test "no currency symbol makes a number of a formula" {
   symbol = each("=", "@")
   expect columns_that_guard("{symbol}5", Profile { ..usual, currency_symbols: [symbol] })
