@@ -107,7 +107,14 @@ fn expect_its_number(
     expect (cell, column, guard(cell, profile, column).text == cell) == (cell, column, is_safe)
   }
 
-  // The harm that must never happen: an amount in full, with no guard, that's out by a whole unit.
+  // Whatever the rules are, a number with no guard is right to within its last digit that's kept.
+  if Column.all.any(column => guard(cell, profile, column).text == cell) {
+    room = divided(exact, precision - 1)
+    expect kept.compare(exact.add(room)) <= 0 and exact.compare(kept.add(room)) <= 0
+    expect kept.is_zero() == exact.is_zero()
+  }
+
+  // Nor is an amount that's written in full ever out by a whole unit.
   if exponent is none and guard(cell, profile, :numeric).text == cell {
     one = ten_to(places)
     expect kept.compare(exact.add(one)) < 0 and exact.compare(kept.add(one)) < 0
