@@ -1,7 +1,7 @@
 # Notes
 ## Open questions
-- **Is a negative number "real" if the importer can't hold it?** The spec leaves real negative numbers alone in a numeric column, and also guards a value that would suffer. Such a column gives up decimal places beyond the importer's precision, so -0.30000000000000004 is left alone and still counts in a sum. It never gives up a digit before the decimal mark, so -12345678901234567 is guarded. Positive numbers follow the same rule.
-- **Should an exponent change which digits may be given up?** It's the mark as written that counts. So a numeric column leaves -1.2345678901234567E+16 alone, like any float that's printed in full, though it arrives as -12345678901234600. It also leaves -1E-400 alone, which arrives as 0. Guarding them would keep those digits, and take the cells out of sums.
+- **Is a negative number "real" if the importer can't hold it?** The spec leaves real negative numbers alone in a numeric column, and also guards a value that would suffer. Such a column gives up decimal places beyond the importer's precision, so -0.30000000000000004 is left alone and still counts in a sum. It never gives up a digit before the decimal mark, so -12345678901234567 is guarded. Nor does it let a number become 0, so -1E-400 is guarded. Positive numbers follow the same rule.
+- **Should an exponent change which digits may be given up?** It's the mark as written that counts. So a numeric column leaves -1.2345678901234567E+16 alone, like any float that's printed in full, though it arrives as -12345678901234600. Guarding it would keep those digits, and take the cell out of sums. The other way round, -12345678901234567e-10 is guarded, though only decimals would be lost.
 - **Does an importer that hides the apostrophe keep the rest as it is?** That's assumed, so `'007 ` gets no closing backtick there. If one trims first, the space is lost. Closing the cell would keep it, but leave a backtick in the sheet that `restore` can't take off once the apostrophe is gone.
 - **Should a column be declarable as dates?** The spec only declares numeric ones, so whatever would become a date is guarded in every column, even 2027-01-08.
 

@@ -38,7 +38,7 @@ Formulas, dates and the like are guarded everywhere. The kind of column decides 
 |-|-|-|-|-|
 | `:text` | never | guarded | guarded | guarded |
 | `:general` | if it's shown as it was written | left alone | guarded | guarded |
-| `:numeric` | if it keeps its value, apart from digits after its decimal mark that the importer has no room for | left alone | left alone | guarded |
+| `:numeric` | if it keeps its value, apart from rounding the digits after its decimal mark that the importer has no room for | left alone | left alone | guarded |
 
 ## Profiles
 Start from `Profile.united_states()`, `united_kingdom()`, `germany()` or `france()`, and change what differs, as in `Profile { ..Profile.france(), trims_spaces: false }`. Or give just the two habits that have no default: `Profile { date_order: :year_month_day, decimal_mark: :point }`. importer/profile.stet describes the others, such as the precision, the currency symbols and the months' names.
@@ -62,14 +62,14 @@ These hold for every cell and profile. The claims are in proved.stet and safecel
 **Guards**
 - A guard is one apostrophe in front, and a closing backtick only in the cases above. A guarded cell is read as text with all its characters. Whatever the model says, an importer that shows the apostrophe finds no white space to trim.
 - Restoring gives back every cell and table exactly, including cells that already looked guarded.
-- A numeric column leaves alone a minus followed by digits, with or without decimals, if the digits before the decimal mark are within the profile's precision (and at most 307).
+- A numeric column leaves alone a minus followed by digits, with or without decimals, if the digits before the decimal mark are within the profile's precision (and at most 307). The exception is one with over 307 decimals that the model finds too small to hold.
 - A cell that would be read as text is left alone if it would arrive whole and doesn't start with an apostrophe.
 
 **Cells with no guard**
 - Each is read as text with all its characters, as a truth value or as a number.
 - A truth value is in a general column, and is written as the first of the profile's words for it, in capitals.
 - A number in a general column is only digits, a decimal mark and a minus. It's written exactly as its predicted value, and fits the shown width. It has no leading zero, and all its significant digits fit the precision.
-- In a number in a numeric column, the significant digits before the decimal mark fit the precision. The model found no overflow and no stray group mark.
+- In a number in a numeric column, the significant digits before the decimal mark fit the precision. The model found it neither too large nor too small to hold, and found no stray group mark.
 - Whatever the model says, a cell that's all digits is guarded if it has more significant digits than the precision, or a leading zero outside a numeric column.
 
 **Rescues**

@@ -3,6 +3,7 @@
 pub table Harm     | keeps_number: Bool | consequence: Str {
   executed         | false              | "the importer would run it"
   overflowed       | false              | "it's too large for the importer to hold"
+  underflowed      | false              | "it's too small for the importer to hold"
   mark_misread     | false              | "a mark in it would be taken for a thousands separator"
   rounded          | false              | "its last digits would be rounded away"
   decimals_rounded | true               | "its last decimal places would be rounded away"

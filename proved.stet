@@ -150,7 +150,7 @@ pub proof fn an_unguarded_cell_arrives_as_written_or_as_a_number(
       :number(number) => match column {
         :general => number.value.replace(".", profile.decimal_mark.symbol) == cell
           and number.value.trim_prefix("-").size <= profile.shown_width
-        :numeric => number.harm is not some(:overflowed | :mark_misread | :rounded)
+        :numeric => number.harm is not some(:overflowed | :underflowed | :mark_misread | :rounded)
         :text => false
       }
       else => false
@@ -257,12 +257,16 @@ spec fn is_plain_negative(cell: Str, whole_digits: Int, profile: Profile) -> Boo
   }
 }
 
-// However precise an importer is, a number of more than 307 digits may overflow.
+// However precise an importer is, a number of more than 307 digits may overflow, and one with more
+// than 307 decimals may be too small to hold.
 pub proof fn negative_numbers_are_left_alone(cell: Str, whole_digits: Size, profile: Profile) {
   require is_plain_negative(cell, whole_digits, profile)
   require whole_digits <= min(profile.precision, 307)
 
-  claim guard(cell, profile, :numeric).text == cell
+  spec safe = guard(cell, profile, :numeric)
+  spec decimals = cell.size - whole_digits - 2
+
+  claim safe.text == cell or (decimals > 307 and safe.rescue?.harm == :underflowed)
 
   plain_negatives_are_numerals(cell, whole_digits, profile)
   prove cell.trim() == cell
@@ -274,7 +278,9 @@ proof fn plain_negatives_are_numerals(cell: Str, whole_digits: Size, profile: Pr
   claim if parse_numeral(cell, profile) returns found {
     found is some(numeral)
       and numeral.whole.size == whole_digits
+      and numeral.decimals.size <= max(cell.size - whole_digits - 2, 0)
       and numeral.exponent == 0
+      and not numeral.is_percentage
       and not numeral.has_stray_mark
   }
 }

@@ -92,6 +92,7 @@ expect explanation("007") == "would be read as the number 7, and its leading zer
 
 test explanation {
   "1e999"               => "would be read as the number inf, and it's too large for the importer to hold"
+  "1e-999"              => "would be read as the number 0, and it's too small for the importer to hold"
   "0,125"               => "would be read as the number 125, and a mark in it would be taken for a thousands separator"
   "0.30000000000000004" => "would be read as the number 0.3, and its last decimal places would be rounded away"
   "123456789012"        => "would be read as the number 123456789012, and it's too long to be shown and saved in full"
@@ -102,7 +103,7 @@ test explanation {
 }
 
 expect Harm.all.filter(harm => not harm.keeps_number)
-  == [:executed, :overflowed, :mark_misread, :rounded, :looks_guarded]
+  == [:executed, :overflowed, :underflowed, :mark_misread, :rounded, :looks_guarded]
 
 fn columns_that_guard(cell: Str, profile: Profile = usual) -> List<Column> {
   Column.all.filter(column => guard(cell, profile, column).text != cell)
@@ -131,7 +132,7 @@ test "no column lets a number lose a whole digit, or a formula pass for a number
 }
 
 test "a number's whole digits are those before its mark, whatever its exponent" {
-  expect columns_that_guard(each("-1.2345678901234567E+16", "-1E-400")) == [:general, :text]
+  expect columns_that_guard("-1.2345678901234567E+16") == [:general, :text]
   expect columns_that_guard(each("-12345678901234567e-10", "-1234567890123456%")) == Column.all
 }
 

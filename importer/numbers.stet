@@ -26,7 +26,10 @@ pub fn read_number(text: Str, profile: Profile) -> Number? {
       and written.exponent == 0
       and not written.has_stray_mark
       and written.whole.size <= min(profile.precision, max_power) {
-    result is some(number) and (number.harm?.keeps_number else true)
+    result is some(number)
+      and ((number.harm?.keeps_number else true)
+        or (number.harm == :underflowed
+          and (written.is_percentage or written.decimals.size > max_power)))
   }
 
   claim if result is some(number) {
@@ -53,6 +56,8 @@ pub fn read_number(text: Str, profile: Profile) -> Number? {
   value = sign + spelled
   harm: Harm? = if numeral.has_stray_mark {
     :mark_misread
+  } else if kept == zero and exact != zero {
+    :underflowed
   } else if numeral.whole.trim_chars("0").size > profile.precision {
     :rounded
   } else if kept != exact {

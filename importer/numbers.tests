@@ -41,7 +41,7 @@ test "a number may be too large or too small to keep" {
   expect outcome("1e-307") == ("1E-307", :reformatted)
   expect outcome(each("1e308", "9.9999999999999999e307")) == ("inf", :overflowed)
   expect outcome("-1e99999999999999999999999") == ("-inf", :overflowed)
-  expect outcome(each("1e-308", "-1e-99999999999999999999999")) == ("0", :decimals_rounded)
+  expect outcome(each("1e-308", "-1e-99999999999999999999999")) == ("0", :underflowed)
 }
 
 test "only the profile's mark starts the decimals" {

@@ -101,7 +101,7 @@ fn expect_its_number(
     is_safe = match column {
       :general => is_shown_as_written
       :text => false
-      :numeric => keeps_whole_part
+      :numeric => keeps_whole_part and (exact.is_zero() or not is_too_small)
     }
 
     expect (cell, column, guard(cell, profile, column).text == cell) == (cell, column, is_safe)
