@@ -255,3 +255,17 @@ test "each region knows all of its months" {
     expect predict("5 {name}", profile) is :date(date) and date.month == index + 1
   }
 }
+
+test "an abbreviation that fits two months is a date if either has that day" {
+  expect "{predict("31 jui 2027", Profile.france())}" == "the date 31 July 2027"
+
+  var finnish = usual.month_names[0]
+  (finnish[2], finnish[10]) = ("maaliskuu", "marraskuu")
+  both = Profile { ..usual, month_names: [finnish] + usual.month_names }
+  expect "{predict("31 Mar 2027", both)}" == "the date 31 March 2027"
+}
+
+test "a currency symbol isn't hidden by a shorter one" {
+  profile = Profile { ..usual, currency_symbols: usual.currency_symbols + ["R$"] }
+  expect columns_that_guard(each("007 R$", "-5 R$"), profile) == [:general, :text]
+}
