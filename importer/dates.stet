@@ -49,8 +49,29 @@ const with_full_year: List<List<Role>> = [
 
 const with_month_name: List<List<Role>> = day_first + month_first + year_first
 
+// A word of the cell, and the month that it's being tried as.
+data MonthWord { word: Str, month: time.Month }
+
 pub fn read_date(text: Str, profile: Profile) -> Date? {
-  fields = try split_fields(text, profile)
+  (_, rest) = unicode.split_prefix_where(text, char => char.is_digit() or is_date_punctuation(char))
+  if rest.is_empty() { return read_fields(text, none, profile) }
+
+  // A word may fit several months, and only some of them may have the day.
+  (word, _) = unicode.split_prefix_where(rest, unicode.is_letter)
+  for names in profile.month_names {
+    for index, name in names {
+      if not stands_for(word, name) { continue }
+      if read_fields(text, MonthWord { word, month: index + 1 }, profile) is some(date) {
+        return date
+      }
+    }
+  }
+
+  none
+}
+
+fn read_fields(text: Str, month_word: MonthWord?, profile: Profile) -> Date? {
+  fields = try split_fields(text, month_word, profile)
   if first_fit(fields, layouts_of(profile.date_order), profile) is some(date) { return date }
   first_fit(fields, if names_month(fields) { with_month_name } else { with_full_year }, profile)
 }
@@ -64,10 +85,10 @@ fn layouts_of(order: DateOrder) -> [List<Role>] {
 }
 
 // Returns none unless the text is a few fields with a date's punctuation between them.
-fn split_fields(text: Str, profile: Profile) -> List<Field>? {
+fn split_fields(text: Str, month_word: MonthWord?, profile: Profile) -> List<Field>? {
   var fields = List<Field>(), rest = text, needs_month_name = false
   for _ in 0..most_fields {
-    (field, after_field) = try cut_field(rest, profile)
+    (field, after_field) = try cut_field(rest, month_word)
     (punctuation, after) = unicode.split_prefix_where(after_field, is_date_punctuation)
     fields.push(field)
     rest = after
@@ -99,12 +120,12 @@ fn separates_numbers(punctuation: Str, profile: Profile) -> Bool {
 }
 
 // Returns the field that the text starts with, and the rest.
-fn cut_field(text: Str, profile: Profile) -> (Field, Str)? {
+fn cut_field(text: Str, month_word: MonthWord?) -> (Field, Str)? {
   (digits, after_digits) = unicode.split_prefix_where(text, char => char.is_digit())
   match digits.size {
     0 => {
-      (word, after_word) = unicode.split_prefix_where(text, unicode.is_letter)
-      (:month_name(try month_called(word, profile)), after_word)
+      named = try month_word
+      (:month_name(named.month), try text.strip_prefix(named.word))
     }
     1 | 2 => (:short(try u8.of(try digits.to_int())), after_digits)
     4 => (:long(try time.Year.of(try digits.to_int())), after_digits)
@@ -112,15 +133,9 @@ fn cut_field(text: Str, profile: Profile) -> (Field, Str)? {
   }
 }
 
-fn month_called(word: Str, profile: Profile) -> time.Month? {
-  if word.is_empty() { return none }
+fn stands_for(word: Str, name: Str) -> Bool {
   letters = max(word.char_count(), shortest_abbreviation)
-  for names in profile.month_names {
-    found = names.find_where(name => unicode.equals_no_case(name.first_chars(letters), word))
-    if found is some(index) { return index + 1 }
-  }
-
-  none
+  not word.is_empty() and unicode.equals_no_case(name.first_chars(letters), word)
 }
 
 fn first_fit(fields: [Field], layouts: [List<Role>], profile: Profile) -> Date? {

@@ -159,13 +159,16 @@ fn cut_unit(text: Str, profile: Profile) -> (Bool, Str) {
   claim is_around(text, result.1, profile)
 
   if strip_either_end(text, "%") is some(rest) { return (true, rest) }
+
+  // The longest symbol that fits is the unit, since $ also fits where R$ does.
+  var shortest = text
   for symbol in profile.currency_symbols {
-    if not symbol.is_empty() and strip_either_end(text, symbol) is some(rest) {
-      return (false, rest)
+    if strip_either_end(text, symbol) is some(rest) and rest.size < shortest.size {
+      shortest = rest
     }
   }
 
-  (false, text)
+  (false, shortest)
 }
 
 fn strip_either_end(text: Str, part: Str) -> Str? {

@@ -31,7 +31,7 @@ pub data Profile {
   decimal_mark: DecimalMark,
   group_mark: GroupMark = :opposite,
 
-  // What may stand before or after an amount. The first that fits is used, so put "R$" before "R".
+  // What may stand before or after an amount. The longest that fits is used.
   currency_symbols: List<Text> = ["$", "€", "£", "¥"],
 
   // Whether (5) and 5- are negative numbers.
