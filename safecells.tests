@@ -269,3 +269,18 @@ test "a currency symbol isn't hidden by a shorter one" {
   profile = Profile { ..usual, currency_symbols: usual.currency_symbols + ["R$"] }
   expect columns_that_guard(each("007 R$", "-5 R$"), profile) == [:general, :text]
 }
+
+test "a month's name needn't be all letters, or have English capitals" {
+  (name, written) = each(
+    ("जनवरी", "जनवरी"),
+    ("ม.ค.", "ม.ค."),
+    ("كانون الثاني", "كانون الثاني"),
+    ("Mayıs", "MAYIS"),
+    ("Nisan", "NİSAN"),
+  )
+  var profile = usual
+  profile.month_names[0][0] = name
+  expect "{predict("5 {written} 2027", profile)}" == "the date 5 January 2027"
+}
+
+expect predict("yanlış", Profile { ..usual, false_words: ["YANLIŞ"] }) == :boolean(false)
