@@ -1,6 +1,7 @@
 // Tries profiles that a caller writes, whose names and symbols aren't those of the four regions.
 
 import safecells { MonthNames, Profile, guard, predict }
+import unicode
 
 const british = Profile.united_kingdom()
 
@@ -21,6 +22,18 @@ const languages: List<MonthNames> = [
     "siječanj", "veljača", "ožujak", "travanj", "svibanj", "lipanj", "srpanj", "kolovoz", "rujan",
     "listopad", "studeni", "prosinac",
   ],
+  [
+    "Ocak", "Şubat", "Mart", "Nisan", "Mayıs", "Haziran", "Temmuz", "Ağustos", "Eylül", "Ekim",
+    "Kasım", "Aralık",
+  ],
+
+  // These have spaces, vowel signs and dots in them.
+  [
+    "Eanáir", "Feabhra", "Márta", "Aibreán", "Bealtaine", "Meitheamh", "Iúil", "Lúnasa",
+    "Meán Fómhair", "Deireadh Fómhair", "Samhain", "Nollaig",
+  ],
+  ["जनवरी", "फ़रवरी", "मार्च", "अप्रैल", "मई", "जून", "जुलाई", "अगस्त", "सितंबर", "अक्तूबर", "नवंबर", "दिसंबर"],
+  ["ม.ค.", "ก.พ.", "มี.ค.", "เม.ย.", "พ.ค.", "มิ.ย.", "ก.ค.", "ส.ค.", "ก.ย.", "ต.ค.", "พ.ย.", "ธ.ค."],
 ]
 
 const last_days = [31, 28, 31, 30, 31, 30, 31, 31, 30, 31, 30, 31]
@@ -32,6 +45,34 @@ test "a date is guarded however its month is cut short, whatever other languages
     for letters in 3..=name.char_count() {
       cell = "{last_days[index]} {name.first_chars(letters)} 2027"
       expect (cell, guard(cell, profile).text) == (cell, "'{cell}")
+    }
+  }
+}
+
+// Turkish pairs i with İ, and ı with I.
+fn in_every_case(word: Str) -> List<Text> {
+  [
+    word,
+    unicode.upper(word),
+    unicode.lower(word),
+    unicode.upper(word.replace("i", "İ")),
+    unicode.lower(word.replace("I", "ı")),
+  ]
+}
+
+test "every name and word of a profile is recognized, in any case" {
+  names = each(languages)
+  for index, name in names {
+    for written in in_every_case(name) {
+      for cell in ["15 {written} 2027", "15-{written}-27", "{written} 15, 2027", "15{written}"] {
+        expect predict(cell, Profile { ..british, month_names: [names] }) is :date(date)
+          and date.month == index + 1
+          and date.day == 15
+      }
+
+      expect predict(written, Profile { ..british, true_words: [name] }) == :boolean(true)
+      expect predict(written, Profile { ..british, false_words: [name] }) == :boolean(false)
+      expect predict(written, Profile { ..british, error_words: [name] }) == :error_value
     }
   }
 }
