@@ -206,6 +206,7 @@ pub proof fn no_code_loses_a_digit(cell: Str, profile: Profile, column: Column) 
   }
 
   digits_are_a_numeral(cell, profile)
+  prove cell.trim_prefix("\u{feff}").trim() == cell
 }
 
 proof fn digits_are_a_numeral(cell: Str, profile: Profile) {
@@ -240,6 +241,9 @@ pub proof fn a_text_column_stays_text(cell: Str, profile: Profile) {
 
   claim predict(text, profile) is :text(kept)
     and text == if text != cell and profile.hides_apostrophe { "'" + kept } else { kept }
+
+  a_guarded_cell_keeps_every_character(cell, profile, :text)
+  an_unguarded_cell_arrives_as_written_or_as_a_number(cell, profile, :text)
 }
 
 pub proof fn nothing_is_read_as_a_date_or_time(cell: Str, profile: Profile, column: Column) {

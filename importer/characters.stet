@@ -20,6 +20,26 @@ pub fn trim_gaps(text: Str) -> Str {
   inner
 }
 
+// Returns what's left of each after the start that they share, in any case.
+pub fn skip_shared_start(text: Str, word: Str) -> (Str, Str) {
+  var text_left = text, word_left = word
+  loop {
+    decreases word_left.size
+
+    var next_text = text_left, next_word = word_left
+    (some(char), some(wanted)) = (next_text.next_char(), next_word.next_char()) else break
+    if caseless(char) != caseless(wanted) { break }
+    (text_left, word_left) = (next_text, next_word)
+  }
+
+  (text_left, word_left)
+}
+
+// Unicode's folding leaves out Turkish, which pairs i with İ, and ı with I.
+fn caseless(char: Char) -> Char {
+  if char is 'İ' | 'ı' { 'i' } else { unicode.fold_char(char) }
+}
+
 // White space, a control, or one that takes no room, such as a byte-order mark or a direction mark.
 fn is_invisible(char: Char) -> Bool {
   if char <= '~' { return char <= ' ' }

@@ -2,7 +2,7 @@
 
 import time
 import unicode
-import ./characters { is_gap, trim_gaps }
+import ./characters { is_gap, skip_shared_start, trim_gaps }
 import ./profile { DateOrder, Profile }
 
 // A year of one or two digits falls in the hundred years that start here.
@@ -57,10 +57,9 @@ pub fn read_date(text: Str, profile: Profile) -> Date? {
   if rest.is_empty() { return read_fields(text, none, profile) }
 
   // A word may fit several months, and only some of them may have the day.
-  (word, _) = unicode.split_prefix_where(rest, unicode.is_letter)
   for names in profile.month_names {
     for index, name in names {
-      if not stands_for(word, name) { continue }
+      word = name_at_start(rest, name) else continue
       if read_fields(text, MonthWord { word, month: index + 1 }, profile) is some(date) {
         return date
       }
@@ -133,9 +132,12 @@ fn cut_field(text: Str, month_word: MonthWord?) -> (Field, Str)? {
   }
 }
 
-fn stands_for(word: Str, name: Str) -> Bool {
-  letters = max(word.char_count(), shortest_abbreviation)
-  not word.is_empty() and unicode.equals_no_case(name.first_chars(letters), word)
+// Returns the name, or an abbreviation of it, as it's written at the start of the text.
+fn name_at_start(text: Str, name: Str) -> Str? {
+  (after, missing) = skip_shared_start(text, name)
+  word = text.first_bytes(text.size - after.size)
+  if word.is_empty() { return none }
+  if missing.is_empty() or word.char_count() >= shortest_abbreviation { word } else { none }
 }
 
 fn first_fit(fields: [Field], layouts: [List<Role>], profile: Profile) -> Date? {

@@ -50,7 +50,7 @@ pub data Profile {
   dots_separate_dates: Bool = true,
 
   // A set of names for each language. A name matches in any case, and so do its first three or more
-  // letters.
+  // characters. It may have spaces or dots in it, but has to start with a letter.
   month_names: List<MonthNames> = [english_months],
 
   // Four digits that are less than this aren't taken for a year.

@@ -1,7 +1,6 @@
 // Works out what an importer makes of a cell.
 
-import unicode
-import ./characters { skip_invisible }
+import ./characters { skip_invisible, skip_shared_start }
 import ./dates { Date, read_date }
 import ./numbers { Number, read_number }
 import ./numerals { is_mixed_fraction }
@@ -87,5 +86,5 @@ fn read_date_or_time(text: Str, profile: Profile) -> Reading? {
 }
 
 fn is_one_of(text: Str, words: [Text]) -> Bool {
-  words.any(word => unicode.equals_no_case(text, word))
+  words.any(word => skip_shared_start(text, word) is ("", ""))
 }
