@@ -3,6 +3,8 @@
 - **Is a negative number "real" if the importer can't hold it?** The spec leaves real negative numbers alone in a numeric column, and also guards a value that would suffer. Such a column gives up decimal places beyond the importer's precision, so -0.30000000000000004 is left alone and still counts in a sum. It never gives up a digit before the decimal mark, so -12345678901234567 is guarded. Nor does it let a number become 0, so -1E-400 is guarded. Positive numbers follow the same rule.
 - **Should an exponent change which digits may be given up?** It's the mark as written that counts. So a numeric column leaves -1.2345678901234567E+16 alone, like any float that's printed in full, though it arrives as -12345678901234600. Guarding it would keep those digits, and take the cell out of sums. The other way round, -12345678901234567e-10 is guarded, though only decimals would be lost.
 - **Does an importer that hides the apostrophe keep the rest as it is?** That's assumed, so `'007 ` gets no closing backtick there. If one trims first, the space is lost. Closing the cell would keep it, but leave a backtick in the sheet that `restore` can't take off once the apostrophe is gone.
+- **Should a guard allow for an importer that splits cells differently?** Only the start of a cell is looked at, so `a;=1+1` gets no guard. If it's written with commas and opened with semicolons, its second half runs. A profile has no separator, and guarding inside a cell would change ordinary prose.
+- **Should a profile be able to describe Asian habits?** It can't today. Full-width ＝1+1 and ００７, dates such as 2027年1月8日, and Indian groups such as 1,23,456 are all taken for text and get no guard. -1,23,456 is guarded as a formula, even in a numeric column.
 - **Should a column be declarable as dates?** The spec only declares numeric ones, so whatever would become a date is guarded in every column, even 2027-01-08.
 
 ## Rules that must always hold
@@ -22,5 +24,7 @@
 - A group mark counts wherever three or more digits follow it. If it's out of place, as in -3.14159 under a decimal comma, the cell is guarded even in a numeric column.
 - Text that could be a number or a date is a number. A year of one or two digits is from 1930 to 2029, and 29 February with no year is a date.
 - A mixed fraction such as 1 1/2 is guarded in every column. A truth value is left alone only in a general one, and only if it's written just as it would be shown: as the first of the profile's words for it, in capitals.
+- The white space that an importer trims is ASCII's: spaces, tabs, line ends and form feeds. A no-break space stays in text.
+- A word that fits several months is the first of them that makes a date. Turkish's i, İ, ı and I all match each other, under every profile.
 - A byte-order mark at the start of a cell counts as white space that every importer trims.
 - A cell that starts with an apostrophe is guarded under every profile, so that restoring needs no profile.

@@ -60,7 +60,8 @@ These hold for every cell and profile. The claims are in proved.stet and safecel
 - If signs start formulas, the same goes for `@` with more after it, and in a text column for `+` and `-`. In other columns, such a text is one run of digits and marks, perhaps with an exponent. Around it there are only signs, brackets, `%`, spaces, controls and characters of the profile's currency symbols. The proof lets any character outside ASCII pass for a mark or a space.
 
 **Guards**
-- A guard is one apostrophe in front, and a closing backtick only in the cases above. A guarded cell is read as text with all its characters. Whatever the model says, an importer that shows the apostrophe finds no white space to trim.
+- A guard is one apostrophe in front, and a closing backtick only in the cases above.
+- A guarded cell is read as text with all its characters. If the importer hides the apostrophe, the model simply assumes that it keeps the rest. If it shows it and trims text, a guarded cell has no white space at either end, whatever the model says.
 - Restoring gives back every cell and table exactly, including cells that already looked guarded.
 - A numeric column leaves alone a minus followed by digits, with or without decimals, if the digits before the decimal mark are within the profile's precision (and at most 307). The exception is one with over 307 decimals that the model finds too small to hold.
 - A cell that would be read as text is left alone if it would arrive whole and doesn't start with an apostrophe.
@@ -69,7 +70,7 @@ These hold for every cell and profile. The claims are in proved.stet and safecel
 - Each is read as text with all its characters, as a truth value or as a number.
 - A truth value is in a general column, and is written as the first of the profile's words for it, in capitals.
 - A number in a general column is only digits, a decimal mark and a minus. It's written exactly as its predicted value, and fits the shown width. It has no leading zero, and all its significant digits fit the precision.
-- In a number in a numeric column, the significant digits before the decimal mark fit the precision. The model found it neither too large nor too small to hold, and found no stray group mark.
+- In a number in a numeric column, the significant digits before the decimal mark fit the precision. That's the mark as written, so `1.2345678901234567E+16` is left alone, and arrives as 12345678901234600. The model found it neither too large nor too small to hold, and found no stray group mark.
 - Whatever the model says, a cell that's all digits is guarded if it has more significant digits than the precision, or a leading zero outside a numeric column.
 
 **Rescues**
@@ -83,6 +84,7 @@ No input makes the package panic, and `guard` always ends.
 - A number's predicted value, with its sign, exponent, percent sign, rounding and overflow. tests/amounts.tests compares that, and whether it's guarded, with exact arithmetic.
 - Which group marks are stray, which of its harms a number's rescue names, and the values of dates and times.
 - That other negative numbers, such as `-1,234.50`, `-1e-3` and `(5)`, are left alone in a numeric column.
+- That a profile's own months, words and currency symbols are recognized. tests/profiles.tests tries nine languages.
 - The words of each explanation.
 
 tests/promises.tests also judges cells that are built from troublesome pieces, without the model's help, under the four regions' profiles and with their habits turned off.
