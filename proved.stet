@@ -243,7 +243,6 @@ pub proof fn a_text_column_stays_text(cell: Str, profile: Profile) {
     and text == if text != cell and profile.hides_apostrophe { "'" + kept } else { kept }
 
   a_guarded_cell_keeps_every_character(cell, profile, :text)
-  an_unguarded_cell_arrives_as_written_or_as_a_number(cell, profile, :text)
 }
 
 pub proof fn nothing_is_read_as_a_date_or_time(cell: Str, profile: Profile, column: Column) {
