@@ -34,6 +34,27 @@ test "an importer may only run what starts with an equals sign" {
   expect guard("=A1", profile).text == "'=A1"
 }
 
+test "a full-width formula is guarded" {
+  cell = each("＝1+1", "＝", "\u{3000}＝1+1", "＋A1", "＠SUM(A1)", "－5")
+  safe = guard(cell, Profile.united_states(), each(Column.all))
+  expect safe.text == "'{cell}" and restore(safe.text) == cell
+  expect safe.rescue is some(rescue)
+    and "{rescue}" == "would be read as a formula, and the importer would run it"
+}
+
+test "a full-width sign is text if it's alone, or isn't at the front" {
+  cell = each("－", "＋", "＠", "a＝1", "5－", "$－5", "1e＋5")
+  expect guard(cell, Profile.united_states()).text == cell and restore(cell) == cell
+}
+
+test "an importer may only run what starts with a full-width equals sign" {
+  profile = Profile { ..Profile.united_states(), signs_start_formulas: false }
+  cell = each("＋A1", "－5", "＠SUM(A1)")
+  expect predict(cell, profile) == :text(cell)
+  expect guard(cell, profile).text == cell and restore(cell) == cell
+  expect guard("＝1+1", profile).text == "'＝1+1"
+}
+
 test "ordinary text is left alone" {
   cell = each("", "-", "+", "@", "hello", "a=b", "it's", "ann@example.org", "Zoë", "two\nlines")
   expect guard(cell, usual) == SafeCell { text: cell, rescue: none }
