@@ -19,7 +19,7 @@ spec fn is_at_the_front(text: [u8], at: Int) -> Bool {
   }
 }
 
-// This and the next hold even if `predict` is wrong about what starts a formula.
+// This and the next two hold even if `predict` is wrong about what starts a formula.
 pub proof fn nothing_starts_with_an_equals_sign(
   cell: Str,
   profile: Profile,
@@ -28,7 +28,7 @@ pub proof fn nothing_starts_with_an_equals_sign(
 ) {
   spec text = guard(cell, profile, column).text
 
-  claim if is_at_the_front(text, at) { text[at] != '=' }
+  claim if is_at_the_front(text, at) { text[at] != '=' and not text.bytes[at..].starts_with("＝") }
 
   skipping_stops_at_the_front(cell, at)
 }
@@ -53,6 +53,24 @@ pub proof fn only_a_number_starts_with_a_sign(
   padding_keeps_the_number(cell, profile)
 }
 
+pub proof fn a_full_width_sign_at_the_front_stands_alone(
+  cell: Str,
+  profile: Profile,
+  column: Column,
+  at: Size,
+  sign: Str,
+) {
+  require profile.signs_start_formulas, sign is "＋" | "－" | "＠"
+
+  spec text = guard(cell, profile, column).text
+
+  claim if is_at_the_front(text, at) and text.bytes[at..].starts_with(sign) {
+    text.size == at + sign.size
+  }
+
+  skipping_stops_at_the_front(cell, at)
+}
+
 proof fn padding_keeps_the_number(cell: Str, profile: Profile) {
   spec unmarked = cell.trim_prefix("\u{feff}")
 
@@ -67,7 +85,9 @@ proof fn padding_keeps_the_number(cell: Str, profile: Profile) {
 }
 
 proof fn skipping_stops_at_the_front(text: Str, at: Size) {
-  claim if is_at_the_front(text, at) and '!' <= text[at] <= '~' {
+  claim if is_at_the_front(text, at)
+      and utf8_whole(text, at)
+      and not is_unseen(utf8_point(text, at)) {
     skip_invisible(text).bytes == text.bytes[at..]
   }
 }

@@ -49,6 +49,10 @@ fn is_invisible(char: Char) -> Bool {
 pub fn skip_invisible(text: Str) -> Str {
   claim result.size <= text.size and result.bytes == text.bytes[text.size - result.size..]
   claim every at in 0..text.size - result.size { not '!' <= text[at] <= '~' }
+  claim every at in 0..text.size - result.size {
+    if utf8_whole(text, at) { is_unseen(utf8_point(text, at)) }
+  }
+
   claim result.is_empty() or not is_unseen(utf8_point(result, 0))
 
   unicode.split_prefix_where(text, is_invisible).1

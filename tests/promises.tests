@@ -15,6 +15,8 @@ const pieces: List<Text> = [
   "+",
   "=",
   "@",
+  "＝",
+  "－",
   "'",
   "`",
   ".",
@@ -149,8 +151,11 @@ fn expect_promises(cell: Str, profile: Profile) {
 fn starts_like_a_formula(cell: Str, profile: Profile) -> Bool {
   (_, visible) =
     unicode.split_prefix_where(cell, char => char is ' ' | '\t' | '\u{0}' | '\u{a0}' | '\u{feff}')
-  visible.starts_with("=")
-    or (profile.signs_start_formulas and visible.bytes is ['+' | '-' | '@', _, ..])
+  match visible.char_list() {
+    ['=' | '＝', ..] => true
+    ['+' | '-' | '@' | '＋' | '－' | '＠', _, ..] => profile.signs_start_formulas
+    else => false
+  }
 }
 
 fn needs_closing(cell: Str, profile: Profile) -> Bool {
@@ -180,7 +185,7 @@ fn expect_harmless(cell: Str, profile: Profile, column: Column) {
   if would_lose_a_character(cell, profile) { expect column is :numeric and is_an_amount(bare) }
   if profile.true_words.has(bare) { expect column is :general and cell == bare }
   expect not profile.error_words.has(bare)
-  expect not bare.starts_with("=")
+  expect not bare.starts_with("=") and not bare.starts_with("＝")
 
   // The standard library's parser is the reference for what's a number.
   if profile.decimal_mark is :comma and cell.has('.') { return }
