@@ -4,11 +4,11 @@
 - **Should an exponent change which digits may be given up?** It's the mark as written that counts. So a numeric column leaves -1.2345678901234567E+16 alone, like any float that's printed in full, though it arrives as -12345678901234600. Guarding it would keep those digits, and take the cell out of sums. The other way round, -12345678901234567e-10 is guarded, though only decimals would be lost.
 - **Does an importer that hides the apostrophe keep the rest as it is?** That's assumed, so `'007 ` gets no closing backtick there. If one trims first, the space is lost. Closing the cell would keep it, but leave a backtick in the sheet that `restore` can't take off once the apostrophe is gone.
 - **Should a guard allow for an importer that splits cells differently?** Only the start of a cell is looked at, so `a;=1+1` gets no guard. If it's written with commas and opened with semicolons, its second half runs. A profile has no separator, and guarding inside a cell would change ordinary prose.
-- **Should a profile be able to describe Asian habits?** It can't today. Full-width ＝1+1 and ００７, dates such as 2027年1月8日, and Indian groups such as 1,23,456 are all taken for text and get no guard. -1,23,456 is guarded as a formula, even in a numeric column.
+- **Should a profile be able to describe Asian habits?** It can't today. Full-width ００７, dates such as 2027年1月8日, and Indian groups such as 1,23,456 are all taken for text and get no guard. -1,23,456 is guarded as a formula, even in a numeric column.
 - **Should a column be declarable as dates?** The spec only declares numeric ones, so whatever would become a date is guarded in every column, even 2027-01-08.
 
 ## Rules that must always hold
-1. Nothing that I export runs as a formula under my profile.
+1. Nothing that I export runs as a formula under my profile. Under any profile, none of it starts with = or ＝, even behind invisible characters.
 2. A guarded cell arrives as text, with every one of its characters.
 3. Removing the guards gives me back exactly what I had, even if it already looked guarded.
 4. The negative numbers in my numeric column are left alone.
@@ -17,7 +17,8 @@
 7. I'm told the reason for every guard.
 
 ## Other rules
-- Invisible characters in front of a formula don't make it safe, in any number or order. They are Unicode's white space, control characters and default-ignorable ones, such as a byte-order mark or a zero-width space. A lone +, - or @ is text.
+- Invisible characters in front of a formula don't make it safe, in any number or order. They are Unicode's white space, control characters and default-ignorable ones, such as a byte-order mark or a zero-width space. A lone +, - or @ is text, and so is a lone ＋, － or ＠.
+- The full-width ＝ starts a formula wherever = does, and ＋, － and ＠ wherever @ does. They're never a number's sign, so －5 is a formula where signs start one, and text elsewhere.
 - No currency symbol makes a number of a cell that starts with =, or with @ where signs start formulas.
 - A number is rounded half away from zero. It overflows at 1E+308, and becomes 0 below 1E-307.
 - An importer isn't trusted to keep a number's format, so 1,234, $5, 50% and 5E-30 are guarded outside a numeric column.

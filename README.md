@@ -56,8 +56,8 @@ These hold for every cell and profile. The claims are in proved.stet and safecel
 
 **Formulas**
 - No safe text is read as a formula, a date or a time. In a text column, all of it is read as text.
-- Whatever the model says, no safe text starts with `=`, even behind invisible characters. Those are Unicode's white space, controls and default-ignorable characters, such as a byte-order mark.
-- If signs start formulas, the same goes for `@` with more after it, and in a text column for `+` and `-`. In other columns, such a text is one run of digits and marks, perhaps with an exponent. Around it there are only signs, brackets, `%`, spaces, controls and characters of the profile's currency symbols. The proof lets any character outside ASCII pass for a mark or a space.
+- Whatever the model says, no safe text starts with `=` or the full-width `＝`, even behind invisible characters. Those are Unicode's white space, controls and default-ignorable characters, such as a byte-order mark.
+- If signs start formulas, the same goes for `@`, `＠`, `＋` and `－` with more after them, and in a text column for `+` and `-`. In other columns, a text that starts with one of those two is one run of digits and marks, perhaps with an exponent. Around it there are only signs, brackets, `%`, spaces, controls and characters of the profile's currency symbols. The proof lets any character outside ASCII pass for a mark or a space.
 
 **Guards**
 - A guard is one apostrophe in front, and a closing backtick only in the cases above.

@@ -164,7 +164,7 @@ test "no column lets a number vanish" {
 }
 
 test "no currency symbol makes a number of a formula" {
-  symbol = each("=", "@")
+  symbol = each("=", "@", "＝", "＋", "－", "＠")
   expect columns_that_guard("{symbol}5", Profile { ..usual, currency_symbols: [symbol] })
     == Column.all
 }

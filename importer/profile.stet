@@ -62,7 +62,7 @@ pub data Profile {
   false_words: List<Text> = ["FALSE"],
   error_words: List<Text> = ["#NULL!", "#DIV/0!", "#VALUE!", "#REF!", "#NAME?", "#NUM!", "#N/A"],
 
-  // Whether +, - and @ start a formula, as = always does.
+  // Whether +, - and @ start a formula, as = always does. The same goes for their full-width forms.
   signs_start_formulas: Bool = true,
 
   // Whether text loses the white space around it.

@@ -45,12 +45,13 @@ pub fn read_cell(cell: Str, profile: Profile) -> Reading {
   }
 
   // Importers skip various invisible characters, so none of them is trusted to stop a formula.
-  visible = skip_invisible(cell)
-  if visible.starts_with("=") { return :formula }
+  var rest = skip_invisible(cell)
+  first = rest.next_char()
+  if first is some('=' | '＝') { return :formula }
 
   // A sign by itself is a common placeholder.
-  has_sign = profile.signs_start_formulas and visible.bytes is ['+' | '-' | '@', _, ..]
-  if has_sign and visible.starts_with("@") { return :formula }
+  sign_would_run = profile.signs_start_formulas and not rest.is_empty()
+  if sign_would_run and first is some('@' | '＋' | '－' | '＠') { return :formula }
 
   // Any cell might be the first in its file, where this mark would be dropped.
   unmarked = cell.trim_prefix(byte_order_mark)
@@ -65,8 +66,8 @@ pub fn read_cell(cell: Str, profile: Profile) -> Reading {
 
   if is_mixed_fraction(bare) { return :fraction }
 
-  // A plus or a minus only starts a formula if it didn't start a number.
-  if has_sign { return :formula }
+  // An ASCII plus or minus only starts a formula if it didn't start a number.
+  if sign_would_run and first is some('+' | '-') { return :formula }
 
   if profile.guesses_dates and read_date_or_time(bare, profile) is some(found) { return found }
   if is_one_of(bare, profile.true_words) { return :boolean(true) }
