@@ -123,6 +123,16 @@ test explanation {
   "#N/A"                => "would be read as an error value, and it would no longer be text"
 }
 
+test "a rescue doesn't print a number of twelve or more digits" {
+  (cell, words) = each(
+    ("378282246310005", "a long number, and it's too long to be shown and saved in full"),
+    ("123456789012", "a long number, and it's too long to be shown and saved in full"),
+    ("012345678901", "the number 12345678901, and its leading zeros would be lost"),
+  )
+  expect explanation(cell) == "would be read as {words}"
+  expect restore(guard(cell, usual).text) == cell
+}
+
 expect Harm.all.filter(harm => not harm.keeps_number)
   == [:executed, :overflowed, :underflowed, :mark_misread, :rounded, :looks_guarded]
 

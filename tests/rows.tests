@@ -1,5 +1,5 @@
 import csv
-import safecells { Column, Profile, guard, guard_rows, restore_rows }
+import safecells { Column, Profile, guard, guard_rows, predict, restore_rows }
 
 const american = Profile.united_states()
 
@@ -11,6 +11,15 @@ test "each cell is guarded as its column requires" {
     == [(1, 0, :converted), (1, 3, :reformatted), (3, 0, :looks_guarded), (3, 1, :executed)]
   expect "{safe.rescues[3]}"
     == "row 4, column 2 would be read as a formula, and the importer would run it"
+}
+
+test "a table's rescue doesn't print a card number, though its reading does" {
+  safe = guard_rows([["4111111111111111"]], american)
+  expect safe.rescues.map(found => "{found}")
+    == ["row 1, column 1 would be read as a long number, and its last digits would be rounded away"]
+  expect "{safe.rescues[0].rescue.reading}" == "the number 4111111111111110"
+  expect "{predict("4111111111111111", american)}" == "the number 4111111111111110"
+  expect restore_rows(safe.rows) == [["4111111111111111"]]
 }
 
 expect guard_rows([], american, [:text]).rows == []
