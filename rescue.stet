@@ -14,7 +14,11 @@ pub type Column =
 pub data Rescue { reading: Reading, harm: Harm }
 
 pub Rescue is Shown {
-  fn text(self) -> Text { "would be read as {@reading}, and {@harm.consequence}" }
+  fn text(self) -> Text {
+    claim if @reading is :number(_) { result.bytes.count(byte => '0' <= byte <= '9') < 12 }
+
+    "would be read as {@reading}, and {@harm.consequence}"
+  }
 }
 
 // Returns none if the cell is safe as it is.

@@ -107,6 +107,13 @@ fn expect_its_number(
     expect (cell, column, guard(cell, profile, column).text == cell) == (cell, column, is_safe)
   }
 
+  // Every digit that would be printed counts, even a zero or one in the exponent.
+  is_long = number.value.bytes.count(byte => '0' <= byte <= '9') >= 12
+  words = if is_long { "a long number" } else { "the number {number.value}" }
+  expect guard(cell, profile, :text).rescue is some(rescue)
+    and "{rescue}" == "would be read as {words}, and {rescue.harm.consequence}"
+    and "{rescue.reading}" == "the number {number.value}"
+
   // Whatever the rules are, a number with no guard is right to within its last digit that's kept.
   if Column.all.any(column => guard(cell, profile, column).text == cell) {
     room = divided(exact, precision - 1)
