@@ -15,12 +15,14 @@
 5. Text that the importer would leave as it is gets no guard, unless it looks guarded.
 6. A cell that gets no guard arrives as I wrote it, or as its number if I declared the column numeric.
 7. I'm told the reason for every guard.
+8. No rescue's words show a predicted number of twelve or more digits.
 
 ## Other rules
 - Invisible characters in front of a formula don't make it safe, in any number or order. They are Unicode's white space, control characters and default-ignorable ones, such as a byte-order mark or a zero-width space. A lone +, - or @ is text, and so is a lone ＋, － or ＠.
 - The full-width ＝ starts a formula wherever = does, and ＋, － and ＠ wherever @ does. They're never a number's sign, so －5 is a formula where signs start one, and text elsewhere.
 - No currency symbol makes a number of a cell that starts with =, or with @ where signs start formulas.
 - A number is rounded half away from zero. It overflows at 1E+308, and becomes 0 below 1E-307.
+- Every digit that would be printed counts toward "a long number", even the zeros of 0.00000000001 and the exponent of 1.234567891E+25.
 - An importer isn't trusted to keep a number's format, so 1,234, $5, 50% and 5E-30 are guarded outside a numeric column.
 - A group mark counts wherever three or more digits follow it. If it's out of place, as in -3.14159 under a decimal comma, the cell is guarded even in a numeric column.
 - Text that could be a number or a date is a number. A year of one or two digits is from 1930 to 2029, and 29 February with no year is a date.

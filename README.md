@@ -31,6 +31,9 @@ demo/main.stet exports a whole table as CSV, and reads it back.
 | `restore(text)`, `restore_rows(rows)` | The originals. They need no profile. |
 | `predict(cell, profile)` | What the cell would become with no guard: text, a formula, a number, a fraction, a date, a time, a truth value or an error value. |
 
+## Logging the rescues
+A rescue says "a long number" in place of one that would be printed with twelve or more digits in all, such as a card number. Shorter numbers, dates and times still appear. The `reading` inside a rescue keeps its value, and prints it as any prediction does, so log the rescue and not its reading.
+
 ## Columns
 Formulas, dates and the like are guarded everywhere. The kind of column decides about numbers.
 
@@ -75,6 +78,7 @@ These hold for every cell and profile. The claims are in proved.stet and safecel
 
 **Rescues**
 - `guard` gives a rescue exactly when it changes the cell. The rescue holds the prediction, and a harm that fits that kind of reading.
+- The words of a number's rescue have fewer than twelve digits in all. That a table's rescue adds nothing to them but its position is only tested.
 - `guard_rows` gives each cell the text that `guard` would. Each guarded cell has exactly one rescue, which has its position and the reason that `guard` would give. There are no others, and they're in reading order.
 
 No input makes the package panic, and `guard` always ends.

@@ -17,8 +17,14 @@ pub Rescue is Shown {
   fn text(self) -> Text {
     claim if @reading is :number(_) { result.bytes.count(byte => '0' <= byte <= '9') < 12 }
 
-    "would be read as {@reading}, and {@harm.consequence}"
+    reading = if is_long_number(@reading) { "a long number" } else { "{@reading}" }
+    "would be read as {reading}, and {@harm.consequence}"
   }
+}
+
+// Rescues get logged, and a number that prints this many digits may be a card's or an account's.
+fn is_long_number(reading: Reading) -> Bool {
+  reading is :number(number) and number.value.bytes.count(byte => byte.is_digit()) >= 12
 }
 
 // Returns none if the cell is safe as it is.

@@ -116,7 +116,7 @@ test explanation {
   "1e-999"              => "would be read as the number 0, and it's too small for the importer to hold"
   "0,125"               => "would be read as the number 125, and a mark in it would be taken for a thousands separator"
   "0.30000000000000004" => "would be read as the number 0.3, and its last decimal places would be rounded away"
-  "123456789012"        => "would be read as the number 123456789012, and it's too long to be shown and saved in full"
+  "123456789012"        => "would be read as a long number, and it's too long to be shown and saved in full"
   " a"                  => "would be read as text, and the white space around it would be lost"
   "1 1/2"               => "would be read as a fraction, and it would no longer be text"
   "true"                => "would be read as the truth value true, and it would no longer be text"

@@ -13,7 +13,7 @@ test "the demo guards its ledger, explains why, and gets it back" {
     row 2, column 1 would be read as the number 501, and its leading zeros would be lost
     row 2, column 2 would be read as the date 2 September, and it would no longer be text
     row 2, column 4 would be read as a formula, and the importer would run it
-    row 3, column 1 would be read as the number 4111111111111110, and its last digits would be rounded away
+    row 3, column 1 would be read as a long number, and its last digits would be rounded away
     row 3, column 2 would be read as the date 4 March, and it would no longer be text
     row 3, column 4 would be read as text, and its own apostrophe would be taken for a guard
     row 4, column 2 would be read as the number 12000, and the way that it was written would be lost

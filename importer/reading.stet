@@ -21,7 +21,7 @@ pub type Reading =
   | boolean(Bool)
   | error_value
 
-// This never quotes the cell, so that it's safe to print whatever the cell held.
+// This never quotes the cell's text. Unlike a rescue, it does print a number of any length.
 pub Reading is Shown {
   fn text(self) -> Text {
     match self {
