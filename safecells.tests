@@ -192,6 +192,38 @@ test "a number loses its padding even where text doesn't" {
 expect columns_that_guard(each("-1,234.50", "-$5", "(5.00)", "-12%")) == [:general, :text]
 expect columns_that_guard("-3,14159") == Column.all
 
+const indian = Profile { ..Profile.united_states(), reads_indian_grouping: true }
+
+test "a numeric column leaves an Indian ledger's refunds alone" {
+  (cell, value) = each(
+    ("-1,23,456.50", "-123456.5"),
+    ("(12,34,56,789)", "-123456789"),
+    ("-1,234,567", "-1234567"),
+  )
+  expect guard(cell, indian, :numeric).text == cell and restore(cell) == cell
+  expect "{predict(cell, indian)}" == "the number {value}"
+}
+
+test "groups that are nearly Indian are guarded" {
+  (cell, harm) =
+    each(("-12,34", Harm.executed), ("-1,23,456,789", :executed), ("01,23,456", :mark_misread))
+  safe = guard(cell, indian, :numeric)
+  expect safe.rescue?.harm == harm and restore(safe.text) == cell
+}
+
+test "Indian groups are only a number where the profile says so" {
+  safe = guard("1,23,456", indian)
+  expect restore(safe.text) == "1,23,456"
+  expect safe.rescue is some(rescue)
+    and "{rescue}"
+      == "would be read as the number 123456, and the way that it was written would be lost"
+  expect predict("1,23,456", Profile.united_states()) == :text("1,23,456")
+  expect guard("1,23,456", Profile.united_states()).text == "1,23,456"
+  expect guard("-1,23,456.50", Profile.united_states(), :numeric).rescue?.reading == :formula
+  expect not usual.reads_indian_grouping
+  expect regions_that_guard(each("-1,23,456", "-1.23.456", "-1 23 456"), :numeric) == "US UK DE FR"
+}
+
 test "a code that passes for a date is guarded, if the importer looks for dates" {
   cell = each("SEPT2", "3-4", " 1/2 ", "2027-01-08", "16:9", "2027-01-08T09:30")
   expect columns_that_guard(cell) == Column.all

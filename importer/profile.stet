@@ -24,12 +24,15 @@ pub const english_months: MonthNames = [
   "July", "August", "September", "October", "November", "December",
 ]
 
-// The habits of the program that will open the export. Each yes-or-no habit is on by default, since
-// a spare guard costs less than a lost value.
+// The habits of the program that will open the export. Each yes-or-no habit but Indian grouping is
+// on by default, since a spare guard costs less than a lost value.
 pub data Profile {
   date_order: DateOrder,
   decimal_mark: DecimalMark,
   group_mark: GroupMark = :opposite,
+
+  // Whether 12,34,567 is a number, as 1,234,567 is.
+  reads_indian_grouping: Bool = false,
 
   // What may stand before or after an amount. The longest that fits is used.
   currency_symbols: List<Text> = ["$", "€", "£", "¥"],
