@@ -80,6 +80,11 @@ test "thousands are grouped by the profile's mark" {
   expect read_number(each(",234", "1,", "1,,234", "1,23", "1 234", "1.234,567"), usual) is none
 }
 
+test "Indian groups have digits at both ends, and stand before the decimal mark" {
+  text = each(",23,456", "1,23,", "1,23,456,", "1,2a,456", "0.1,23,456", "1e1,23,456")
+  expect read_number(text, Profile { ..usual, reads_indian_grouping: true }) is none
+}
+
 test "a foreign decimal mark can pass for a group mark" {
   comma = Profile { ..usual, decimal_mark: :comma }
   expect outcome("-3.14159", comma) == ("-314159", :mark_misread)

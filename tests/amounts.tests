@@ -30,6 +30,7 @@ table Marks | group: Str | profile: Profile {
   american  | ","        | Profile.united_states()
   german    | "."        | Profile.germany()
   french    | "\u{202f}" | Profile.france()
+  indian    | ","        | Profile { ..Profile.united_kingdom(), reads_indian_grouping: true }
 }
 
 // Values are counted in units of 1E-400, so that they're all whole.
@@ -59,9 +60,10 @@ fn rounded(number: Nat, precision: Int) -> Nat {
   divided(number.add(half), dropped).mul(ten_to(dropped))
 }
 
-fn grouped(digits: Str, mark: Str) -> Text {
-  if digits.size <= 3 or digits.starts_with("0") { return digits }
-  grouped(digits[..digits.size - 3], mark) + mark + digits[digits.size - 3..]
+fn grouped(digits: Str, marks: Marks, last_size: Int = 3) -> Text {
+  if digits.size <= last_size or digits.starts_with("0") { return digits }
+  at = digits.size - last_size
+  grouped(digits[..at], marks, if marks is :indian { 2 } else { 3 }) + marks.group + digits[at..]
 }
 
 fn digits_of(runs: [Run]) -> Text { runs.map(run => "{run.digit}".repeat(run.length)).join("") }
@@ -75,7 +77,7 @@ fn expect_its_number(
   precision: Precision,
 ) {
   profile = Profile { ..marks.profile, precision, shown_width: 30 }
-  var written = grouped(if whole == "" and decimals == "" { "0" } else { whole }, marks.group)
+  var written = grouped(if whole == "" and decimals == "" { "0" } else { whole }, marks)
   if decimals != "" { written += profile.decimal_mark.symbol + decimals }
   if exponent is some(power) { written += "E{if power < 0 { "" } else { "+" }}{power}" }
   cell = form.before + written + form.after
