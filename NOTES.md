@@ -4,7 +4,7 @@
 - **Should an exponent change which digits may be given up?** It's the mark as written that counts. So a numeric column leaves -1.2345678901234567E+16 alone, like any float that's printed in full, though it arrives as -12345678901234600. Guarding it would keep those digits, and take the cell out of sums. The other way round, -12345678901234567e-10 is guarded, though only decimals would be lost.
 - **Does an importer that hides the apostrophe keep the rest as it is?** That's assumed, so `'007 ` gets no closing backtick there. If one trims first, the space is lost. Closing the cell would keep it, but leave a backtick in the sheet that `restore` can't take off once the apostrophe is gone.
 - **Should a guard allow for an importer that splits cells differently?** Only the start of a cell is looked at, so `a;=1+1` gets no guard. If it's written with commas and opened with semicolons, its second half runs. A profile has no separator, and guarding inside a cell would change ordinary prose.
-- **Should a profile be able to describe Asian habits?** It can't today. Full-width ００７, dates such as 2027年1月8日, and Indian groups such as 1,23,456 are all taken for text and get no guard. -1,23,456 is guarded as a formula, even in a numeric column.
+- **Should a profile be able to describe Asian habits?** It can't today. Full-width ００７ and dates such as 2027年1月8日 are taken for text and get no guard.
 - **Should a column be declarable as dates?** The spec only declares numeric ones, so whatever would become a date is guarded in every column, even 2027-01-08.
 
 ## Rules that must always hold
@@ -16,6 +16,7 @@
 6. A cell that gets no guard arrives as I wrote it, or as its number if I declared the column numeric.
 7. I'm told the reason for every guard.
 8. No rescue's words show a predicted number of twelve or more digits.
+9. An amount that's grouped as my profile says is left alone in a numeric column whenever the same amount without its group marks would be, unless a mark is stray.
 
 ## Other rules
 - Invisible characters in front of a formula don't make it safe, in any number or order. They are Unicode's white space, control characters and default-ignorable ones, such as a byte-order mark or a zero-width space. A lone +, - or @ is text, and so is a lone ＋, － or ＠.
@@ -24,7 +25,7 @@
 - A number is rounded half away from zero. It overflows at 1E+308, and becomes 0 below 1E-307.
 - Every digit that would be printed counts toward "a long number", even the zeros of 0.00000000001 and the exponent of 1.234567891E+25.
 - An importer isn't trusted to keep a number's format, so 1,234, $5, 50% and 5E-30 are guarded outside a numeric column.
-- A group mark counts wherever three or more digits follow it. If it's out of place, as in -3.14159 under a decimal comma, the cell is guarded even in a numeric column.
+- A group mark counts wherever three or more digits follow it, and in exact Indian groups if the profile reads those. A mix such as 1,23,456,789 is no number. If a mark is out of place, as in -3.14159 under a decimal comma, the cell is guarded even in a numeric column.
 - Text that could be a number or a date is a number. A year of one or two digits is from 1930 to 2029, and 29 February with no year is a date.
 - A mixed fraction such as 1 1/2 is guarded in every column. A truth value is left alone only in a general one, and only if it's written just as it would be shown: as the first of the profile's words for it, in capitals.
 - The white space that an importer trims is ASCII's: spaces, tabs, line ends and form feeds. A no-break space stays in text.

@@ -46,6 +46,8 @@ Formulas, dates and the like are guarded everywhere. The kind of column decides 
 ## Profiles
 Start from `Profile.united_states()`, `united_kingdom()`, `germany()` or `france()`, and change what differs, as in `Profile { ..Profile.france(), trims_spaces: false }`. Or give just the two habits that have no default: `Profile { date_order: :year_month_day, decimal_mark: :point }`. importer/profile.stet describes the others, such as the precision, the currency symbols and the months' names.
 
+With `reads_indian_grouping: true`, a whole part may also be one or two digits, then groups of two, and then a last group of three, as in `-1,23,456.50`. The profile's group mark stands between them. That's off by default, and for the four regions.
+
 ## White space at the end of a cell
 An importer that shows the apostrophe and trims text would still take the space off `'007 `. Under such a profile, a backtick closes the cell, as in `` '007 ` ``. Under any profile, a guarded cell that already ends in white space and backticks gets one more, so that `restore` can tell them apart.
 
@@ -88,6 +90,7 @@ No input makes the package panic, and `guard` always ends.
 - A number's predicted value, with its sign, exponent, percent sign, rounding and overflow. tests/amounts.tests compares that, and whether it's guarded, with exact arithmetic.
 - Which group marks are stray, which of its harms a number's rescue names, and the values of dates and times.
 - That other negative numbers, such as `-1,234.50`, `-1e-3` and `(5)`, are left alone in a numeric column.
+- That a numeric column leaves a grouped amount alone whenever it would without the marks, unless one is stray. tests/groups.tests tries every split into up to five short groups, with and without Indian grouping.
 - That a profile's own months, words and currency symbols are recognized. tests/profiles.tests tries nine languages.
 - The words of each explanation.
 

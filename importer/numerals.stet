@@ -93,7 +93,7 @@ fn parse_unsigned(text: Str, sign: Sign?, profile: Profile) -> Numeral? {
 }
 
 // Returns the digits, and whether a mark was stray. Importers accept a mark wherever at least three
-// digits follow it.
+// digits follow it. Indian groups have to be exact: one or two digits, then pairs, and then three.
 fn join_groups(grouped: Str, profile: Profile) -> (Text, Bool)? {
   claim if result is not none {
     every byte in grouped.bytes { is_digit_or_mark(byte) }
@@ -109,6 +109,7 @@ fn join_groups(grouped: Str, profile: Profile) -> (Text, Bool)? {
   if not has_only_digits(grouped.first_chars(1)) { return none }
 
   var digits = "", group_size = 0, has_stray_mark = grouped.starts_with("0")
+  var fits_thousands = true, fits_indian = profile.reads_indian_grouping
   spec var done = grouped.bytes[..0]
   for char in grouped.chars {
     invariant done + _rest.bytes == grouped.bytes
@@ -127,14 +128,18 @@ fn join_groups(grouped: Str, profile: Profile) -> (Text, Bool)? {
       digits.push_char(char)
       group_size += 1
       if group_size > 3 { has_stray_mark = true }
-    } else if profile.is_group_mark(char) and (is_first_group or group_size >= 3) {
+    } else if profile.is_group_mark(char) {
+      fits_thousands = fits_thousands and (group_size >= 3 or is_first_group)
+      fits_indian = fits_indian and (group_size == 2 or (group_size == 1 and is_first_group))
+      if not fits_thousands and not fits_indian { return none }
       group_size = 0
     } else {
       return none
     }
   }
 
-  if group_size < 3 { none } else { (digits, has_stray_mark) }
+  fits = (fits_thousands and group_size >= 3) or (fits_indian and group_size == 3)
+  if fits { (digits, has_stray_mark) } else { none }
 }
 
 fn cut_sign(text: Str) -> (Sign?, Str) {
