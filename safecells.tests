@@ -162,9 +162,27 @@ test "no column lets a number lose a whole digit, or a formula pass for a number
   expect columns_that_guard(cell) == Column.all
 }
 
-test "a number's whole digits are those before its mark, whatever its exponent" {
-  expect columns_that_guard("-1.2345678901234567E+16") == [:general, :text]
-  expect columns_that_guard(each("-12345678901234567e-10", "-1234567890123456%")) == Column.all
+test "a numeric column gives up digits that are decimals as written, or in the value" {
+  cell = each(
+    "-12345678901234567e-10",
+    "-12345678901234567e-2",
+    "-1234567890123456%",
+    "-1.2345678901234567E+16",
+    "-12345678901234567e-1%",
+    "-12345678901234507e-1",
+  )
+  expect columns_that_guard(cell) == [:general, :text]
+  expect explanation(cell)
+    == "would be read as a long number, and its last decimal places would be rounded away"
+  expect restore(guard(cell, usual, each(Column.all)).text) == cell
+}
+
+test "no column gives up a digit that's whole both as written and in the value" {
+  cell = each("-12345678901234567e-1", "-12345678901234567", "-1234567890123456e2%")
+  safe = guard(cell, usual, each(Column.all))
+  expect restore(safe.text) == cell
+  expect safe.rescue is some(rescue)
+    and "{rescue}" == "would be read as a long number, and its last digits would be rounded away"
 }
 
 test "no column lets a number vanish" {
