@@ -92,8 +92,9 @@ fn expect_its_number(
   expect (unsigned != number.value) == (form.is_negative and not kept.is_zero())
   expect if is_too_large { unsigned == "inf" } else { units_of_value(unsigned) == kept }
 
-  whole_part = units(whole, "", 0)
-  keeps_whole_part = not is_too_large and rounded(whole_part, precision) == whole_part
+  // It's enough to keep either whole part: the one that's written, or the value's.
+  whole_parts = [units(whole, "", 0), divided(exact, places)]
+  keeps_whole_part = not is_too_large and whole_parts.any(part => rounded(part, precision) == part)
   is_shown_as_written = kept == exact
     and exponent is none
     and number.value.replace(".", profile.decimal_mark.symbol) == cell
@@ -145,11 +146,12 @@ test "any amount becomes its number, or is guarded" (
 
 test "so does every number of four digits, wherever its point is" {
   set_time_limit(120s)
-  exponent = each(-311, -2, 0, 1, 2, 305)
+  exponent = each(-311, -2, -1, 0, 1, 2, 305)
+  form = each(Form.minus, :percentage)
   for picks in 0..256 {
     digits = [64, 16, 4, 1].map(place => ["0", "4", "5", "9"][picks / place % 4]).join("")
     for point in 0..=4 {
-      expect_its_number(digits[..point], digits[point..], exponent, :minus, :american, 2)
+      expect_its_number(digits[..point], digits[point..], exponent, form, :american, 2)
     }
   }
 }
