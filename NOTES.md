@@ -1,7 +1,6 @@
 # Notes
 ## Open questions
 - **Is a negative number "real" if the importer can't hold it?** The spec leaves real negative numbers alone in a numeric column, and also guards a value that would suffer. Such a column gives up decimal places beyond the importer's precision, so -0.30000000000000004 is left alone and still counts in a sum. It never gives up a digit before the decimal mark, so -12345678901234567 is guarded. Nor does it let a number become 0, so -1E-400 is guarded. Positive numbers follow the same rule.
-- **Should an exponent change which digits may be given up?** It's the mark as written that counts. So a numeric column leaves -1.2345678901234567E+16 alone, like any float that's printed in full, though it arrives as -12345678901234600. Guarding it would keep those digits, and take the cell out of sums. The other way round, -12345678901234567e-10 is guarded, though only decimals would be lost.
 - **Does an importer that hides the apostrophe keep the rest as it is?** That's assumed, so `'007 ` gets no closing backtick there. If one trims first, the space is lost. Closing the cell would keep it, but leave a backtick in the sheet that `restore` can't take off once the apostrophe is gone.
 - **Should a guard allow for an importer that splits cells differently?** Only the start of a cell is looked at, so `a;=1+1` gets no guard. If it's written with commas and opened with semicolons, its second half runs. A profile has no separator, and guarding inside a cell would change ordinary prose.
 - **Should a profile be able to describe Asian habits?** It can't today. Full-width ００７ and dates such as 2027年1月8日 are taken for text and get no guard.

@@ -41,7 +41,9 @@ Formulas, dates and the like are guarded everywhere. The kind of column decides 
 |-|-|-|-|-|
 | `:text` | never | guarded | guarded | guarded |
 | `:general` | if it's shown as it was written | left alone | guarded | guarded |
-| `:numeric` | if it keeps its value, apart from rounding the digits after its decimal mark that the importer has no room for | left alone | left alone | guarded |
+| `:numeric` | if it keeps its value, apart from rounding the decimal places that the importer has no room for | left alone | left alone | guarded |
+
+In a numeric column, rounding calls for a guard only if a digit other than 0 that's beyond the precision stands before the decimal mark both as written and in the value, after any exponent or percent sign. So `-12345678901234567e-10` is left alone. So is `-1.2345678901234567E+16`, which arrives as -12345678901234600: it's how programs print large measurements, and they belong in sums.
 
 ## Profiles
 Start from `Profile.united_states()`, `united_kingdom()`, `germany()` or `france()`, and change what differs, as in `Profile { ..Profile.france(), trims_spaces: false }`. Or give just the two habits that have no default: `Profile { date_order: :year_month_day, decimal_mark: :point }`. importer/profile.stet describes the others, such as the precision, the currency symbols and the months' names.
@@ -75,7 +77,7 @@ These hold for every cell and profile. The claims are in proved.stet and safecel
 - Each is read as text with all its characters, as a truth value or as a number.
 - A truth value is in a general column, and is written as the first of the profile's words for it, in capitals.
 - A number in a general column is only digits, a decimal mark and a minus. It's written exactly as its predicted value, and fits the shown width. It has no leading zero, and all its significant digits fit the precision.
-- In a number in a numeric column, the significant digits before the decimal mark fit the precision. That's the mark as written, so `1.2345678901234567E+16` is left alone, and arrives as 12345678901234600. The model found it neither too large nor too small to hold, and found no stray group mark.
+- In a number in a numeric column, the significant digits that stand before the decimal mark both as written and after any exponent or percent sign fit the precision. The model found it neither too large nor too small to hold, and found no stray group mark.
 - Whatever the model says, a cell that's all digits is guarded if it has more significant digits than the precision, or a leading zero outside a numeric column.
 
 **Rescues**
@@ -89,7 +91,7 @@ No input makes the package panic, and `guard` always ends.
 - Which cells are numbers, dates, times and so on, apart from the plain numbers above. The rules follow how spreadsheets are commonly known to behave. **They haven't been compared with a running spreadsheet,** so try your profile on yours.
 - A number's predicted value, with its sign, exponent, percent sign, rounding and overflow. tests/amounts.tests compares that, and whether it's guarded, with exact arithmetic.
 - Which group marks are stray, which of its harms a number's rescue names, and the values of dates and times.
-- That other negative numbers, such as `-1,234.50`, `-1e-3` and `(5)`, are left alone in a numeric column.
+- That other negative numbers, such as `-1,234.50`, `-12345678901234567e-10` and `(5)`, are left alone in a numeric column.
 - That a numeric column leaves a grouped amount alone whenever it would without the marks, unless one is stray. tests/groups.tests tries every split into up to five short groups, with and without Indian grouping.
 - That a profile's own months, words and currency symbols are recognized. tests/profiles.tests tries nine languages.
 - The words of each explanation.

@@ -4,7 +4,8 @@ import unicode
 import ./importer/characters { is_unseen, skip_invisible }
 import ./importer/numerals { parse_numeral }
 import ./importer/spelling {
-  around_is_transitive, decimals_of, fit_in, is_around_at, is_the_number_in, whole_digits_of,
+  around_is_transitive, decimals_of, exponent_of, fit_in, is_around_at, is_the_number_in,
+  whole_digits_of,
 }
 import ./safecells { Column, Profile, guard, guard_rows, predict, restore, restore_rows }
 
@@ -194,7 +195,8 @@ pub proof fn only_a_plain_number_is_left_alone_outside_a_numeric_column(
   }
 }
 
-// This counts the cell's own digits, so it holds even if `predict` is wrong about the value.
+// This counts the cell's own digits, so it holds even if `predict` is wrong about the value. A
+// numeric column may give up the digits that an exponent or a percent sign turns to decimals.
 pub proof fn an_unguarded_number_has_room_for_its_digits(
   cell: Str,
   profile: Profile,
@@ -203,8 +205,9 @@ pub proof fn an_unguarded_number_has_room_for_its_digits(
   claim if guard(cell, profile, column).text == cell and predict(cell, profile) is :number(_) {
     any number: Str {
       whole = whole_digits_of(number, profile)
+      turned_to_decimals = (if cell.has('%') { 2 } else { 0 }) - exponent_of(number)
       is_the_number_in(number, cell, profile)
-        and fit_in(whole, profile.precision)
+        and fit_in(whole[..whole.size - turned_to_decimals.clamp(0, whole.size)], profile.precision)
         and if column is not :numeric {
           fit_in(whole + decimals_of(number, profile), profile.precision)
             and whole is not ['0', _, ..]

@@ -35,7 +35,7 @@ pub fn read_number(text: Str, profile: Profile) -> Number? {
   claim if result is some(number) {
     parse_numeral(text, profile) is some(written)
       and if number.harm?.keeps_number else true {
-        fit_in(written.whole, profile.precision) and not written.has_stray_mark
+        fit_in(written.digits_that_stay_whole(), profile.precision) and not written.has_stray_mark
       }
   }
 
@@ -58,7 +58,7 @@ pub fn read_number(text: Str, profile: Profile) -> Number? {
     :mark_misread
   } else if kept == zero and exact != zero {
     :underflowed
-  } else if numeral.whole.trim_chars("0").size > profile.precision {
+  } else if numeral.digits_that_stay_whole().trim_chars("0").size > profile.precision {
     :rounded
   } else if kept != exact {
     :decimals_rounded
@@ -87,10 +87,9 @@ fn magnitude_of(numeral: Numeral) -> Magnitude {
   written = numeral.whole + numeral.decimals
   significant = written.trim_start_chars("0")
   if significant.is_empty() { return zero }
-  places = numeral.decimals.size + (if numeral.is_percentage { 2 } else { 0 })
   Magnitude {
     digits: significant.trim_end_chars("0"),
-    power: significant.size - 1 - places + numeral.exponent,
+    power: significant.size - 1 - numeral.decimals.size + numeral.shift(),
   }
 }
 

@@ -3,8 +3,8 @@
 import ./characters { has_only_digits, trim_gaps }
 import ./profile { Profile }
 import ./spelling {
-  around_is_transitive, decimals_of, is_around, is_bare_number, is_digit_or_mark, is_exponent,
-  is_the_number_in, whole_digits_of,
+  around_is_transitive, decimals_of, exponent_of, is_around, is_bare_number, is_digit_or_mark,
+  is_exponent, is_the_number_in, whole_digits_of,
 }
 
 const exponent_marks = ascii_set("eE")
@@ -26,8 +26,18 @@ pub data Numeral {
   has_stray_mark: Bool,
 }
 
+// How many places the exponent and the percent sign move the decimal mark to the right.
+pub fn Numeral.shift(self) -> Int {
+  @exponent - (if @is_percentage { 2 } else { 0 })
+}
+
+// The digits that stand before the decimal mark both as written and in the value.
+pub fn Numeral.digits_that_stay_whole(self) -> Str {
+  @whole.first_bytes(@whole.size + min(@shift(), 0))
+}
+
 pub spec fn Numeral.is_written_in(self, text: [u8], profile: Profile) -> Bool {
-  any number: Str {
+  (not @is_percentage or text.has('%')) and any number: Str {
     is_the_number_in(number, text, profile) and @has_digits_of(number, profile)
   }
 }
@@ -35,6 +45,7 @@ pub spec fn Numeral.is_written_in(self, text: [u8], profile: Profile) -> Bool {
 pub spec fn Numeral.has_digits_of(self, number: [u8], profile: Profile) -> Bool {
   @whole.bytes == whole_digits_of(number, profile)
     and @decimals.bytes == decimals_of(number, profile)
+    and @exponent == exponent_of(number).clamp(-(1 << 56), 1 << 56)
 }
 
 type Sign = plus | minus
@@ -64,6 +75,8 @@ fn parse_amount(text: Str, profile: Profile) -> Numeral? {
   (inner_sign, unsigned) = cut_amount_sign(trim_gaps(inner), profile)
   if outer_sign is not none and inner_sign is not none { return none }
 
+  prove if is_percentage { with_unit.has('%') }
+  prove if is_percentage { text.has('%') }
   prove is_around(text, trim_gaps(unsigned), profile) by {
     around_is_transitive(text, with_unit, trim_gaps(with_unit), profile)
     around_is_transitive(text, trim_gaps(with_unit), inner, profile)
@@ -162,6 +175,7 @@ fn cut_amount_sign(text: Str, profile: Profile) -> (Sign?, Str) {
 // Returns whether the unit is a percent sign, and the text without it.
 fn cut_unit(text: Str, profile: Profile) -> (Bool, Str) {
   claim is_around(text, result.1, profile)
+  claim if result.0 { text.has('%') }
 
   if strip_either_end(text, "%") is some(rest) { return (true, rest) }
 

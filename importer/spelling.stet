@@ -29,6 +29,15 @@ pub spec fn decimals_of(number: [u8], profile: Profile) -> [u8] {
   mantissa_of(number).cut(mark_of(profile)).1 else []
 }
 
+pub spec fn exponent_of(number: [u8]) -> Int {
+  written = number[min(mantissa_of(number).size + 1, number.size)..]
+  match written {
+    ['-', ..] => -value_of_digits(written[1..], 10)
+    ['+', ..] => value_of_digits(written[1..], 10)
+    else => value_of_digits(written, 10)
+  }
+}
+
 spec fn mark_of(profile: Profile) -> u8 {
   if profile.decimal_mark is :point { '.' } else { ',' }
 }
