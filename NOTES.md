@@ -1,16 +1,12 @@
 # Notes
 ## Open questions
-- **Is a negative number "real" if the importer can't hold it?** The spec leaves real negative numbers alone in a numeric column, and also guards a value that would suffer. Such a column gives up decimal places beyond the importer's precision, so -0.30000000000000004 is left alone and still counts in a sum. It never gives up a digit before the decimal mark, so -12345678901234567 is guarded. Nor does it let a number become 0, so -1E-400 is guarded. Positive numbers follow the same rule.
-- **Does an importer that hides the apostrophe keep the rest as it is?** That's assumed, so `'007 ` gets no closing backtick there. If one trims first, the space is lost. Closing the cell would keep it, but leave a backtick in the sheet that `restore` can't take off once the apostrophe is gone.
-- **Should a guard allow for an importer that splits cells differently?** Only the start of a cell is looked at, so `a;=1+1` gets no guard. If it's written with commas and opened with semicolons, its second half runs. A profile has no separator, and guarding inside a cell would change ordinary prose.
-- **Should a profile be able to describe Asian habits?** It can't today. Full-width ００７ and dates such as 2027年1月8日 are taken for text and get no guard.
-- **Should a column be declarable as dates?** The spec only declares numeric ones, so whatever would become a date is guarded in every column, even 2027-01-08.
+None.
 
 ## Rules that must always hold
 1. Nothing that I export runs as a formula under my profile. Under any profile, none of it starts with = or ＝, even behind invisible characters.
 2. A guarded cell arrives as text, with every one of its characters.
 3. Removing the guards gives me back exactly what I had, even if it already looked guarded.
-4. The negative numbers in my numeric column are left alone.
+4. The negative numbers in my numeric column are left alone, unless the importer can't hold them.
 5. Text that the importer would leave as it is gets no guard, unless it looks guarded.
 6. A cell that gets no guard arrives as I wrote it, or as its number if I declared the column numeric.
 7. I'm told the reason for every guard.

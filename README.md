@@ -53,6 +53,13 @@ With `reads_indian_grouping: true`, a whole part may also be one or two digits, 
 ## White space at the end of a cell
 An importer that shows the apostrophe and trims text would still take the space off `'007 `. Under such a profile, a backtick closes the cell, as in `` '007 ` ``. Under any profile, a guarded cell that already ends in white space and backticks gets one more, so that `restore` can tell them apart.
 
+## Limits
+- A number that the importer can't hold is guarded even in a numeric column, and so drops out of sums. `-12345678901234567` would lose whole digits, and `-1E-400` would become 0.
+- An importer that hides the apostrophe is taken to keep the rest, so `'007 ` gets no closing backtick there. One that trims first would lose the space.
+- Nothing is guarded inside a cell, so `a;=1+1` is left alone.
+- Full-width digits such as `００７`, and dates such as `2027年1月8日`, are taken for text and get no guard.
+- Dates are guarded in every kind of column, even `2027-01-08`.
+
 ## What's left to you
 - Guard first, and then quote with a CSV writer that adds no marks of its own. Use the importer's separator, since one that splits a cell in two finds a second half with no guard.
 - Give `restore` the text as it was exported. Some importers show the apostrophe and save it again. Others hide it, and so have already taken the guard off.

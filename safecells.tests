@@ -60,6 +60,11 @@ test "ordinary text is left alone" {
   expect guard(cell, usual) == SafeCell { text: cell, rescue: none }
 }
 
+test "a formula inside a cell, full-width digits and East Asian dates stay text" {
+  cell = each("a;=1+1", "００７", "2027年1月8日")
+  expect predict(cell, usual) == :text(cell) and columns_that_guard(cell) == []
+}
+
 test "white space is guarded only from an importer that trims it" {
   cell = each(" a", "a ", "\ta", " ", " 'a")
   expect guard(cell, usual).rescue?.harm == :trimmed
