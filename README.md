@@ -84,7 +84,7 @@ These hold for every cell and profile. The claims are in proved.stet and safecel
 - Each is read as text with all its characters, as a truth value or as a number.
 - A truth value is in a general column, and is written as the first of the profile's words for it, in capitals.
 - A number in a general column is only digits, a decimal mark and a minus. It's written exactly as its predicted value, and fits the shown width. It has no leading zero, and all its significant digits fit the precision.
-- In a number in a numeric column, the significant digits that stand before the decimal mark both as written and after any exponent or percent sign fit the precision. The model found it neither too large nor too small to hold, and found no stray group mark.
+- In a number in a numeric column, the significant digits that stand before the decimal mark both as written and after any exponent or percent sign fit the precision. The proof takes any `%` for a percent sign, even one inside a currency symbol. The model found the number neither too large nor too small to hold, and found no stray group mark.
 - Whatever the model says, a cell that's all digits is guarded if it has more significant digits than the precision, or a leading zero outside a numeric column.
 
 **Rescues**
