@@ -6,12 +6,17 @@ None.
 1. Nothing that I export runs as a formula under my profile. Under any profile, none of it starts with = or ＝, even behind invisible characters.
 2. A guarded cell arrives as text, with every one of its characters.
 3. Removing the guards gives me back exactly what I had, even if it already looked guarded.
-4. The negative numbers in my numeric column are left alone, unless the importer can't hold them.
+4. The negative numbers in my numeric column are left alone, unless the importer can't hold them, or wouldn't read them as I meant them.
 5. Text that the importer would leave as it is gets no guard, unless it looks guarded.
-6. A cell that gets no guard arrives as I wrote it, or as its number if I declared the column numeric.
+6. A cell that gets no guard arrives as I wrote it, or as the number that I meant in a numeric column, or as the full date that I meant in a date column.
 7. I'm told the reason for every guard.
 8. No rescue's words show a predicted number of twelve or more digits.
-9. An amount that's grouped as my profile says is left alone in a numeric column whenever the same amount without its group marks would be, unless a mark is stray.
+9. An amount that's grouped as my profile says is left alone in a numeric column whenever the same amount without its group marks would be, unless a mark is stray, or the importer wouldn't read it as I meant it.
+10. Below the headers, each cell of my numeric and date columns is empty, or arrives as the number or date that I meant, or is reported as a misfit. Exactly one of those is true.
+11. A full date in my date column is left alone if the importer would read it as I meant it. A cell there that isn't a full date fares as in a text column.
+12. How my values are written changes nothing in a general or text column, nor the reason for a guard that a cell would get anyway.
+13. A header's cells fare as in a text column, and are never misfits.
+14. A misfit's words never quote its cell, and being a misfit is no reason for a guard.
 
 ## Other rules
 - Invisible characters in front of a formula don't make it safe, in any number or order. They are Unicode's white space, control characters and default-ignorable ones, such as a byte-order mark or a zero-width space. A lone +, - or @ is text, and so is a lone ＋, － or ＠.
@@ -26,4 +31,7 @@ None.
 - The white space that an importer trims is ASCII's: spaces, tabs, line ends and form feeds. A no-break space stays in text.
 - A word that fits several months is the first of them that makes a date. Turkish's i, İ, ı and I all match each other, under every profile.
 - A byte-order mark at the start of a cell counts as white space that every importer trims.
+- White space around a full date is part of its format, as it is around an amount. An hour with AM or PM and no minutes, as in 2027-01-08 9 PM, is a time that a full date may have.
+- Only a cell with no characters is empty, so one of white space alone is a misfit in a numeric or date column.
+- Every cell of a header row is treated as text, even one past the last column that I declared.
 - A cell that starts with an apostrophe is guarded under every profile, so that restoring needs no profile.
