@@ -3,6 +3,7 @@
 import unicode
 import ./importer/characters { is_unseen, skip_invisible }
 import ./importer/numerals { parse_numeral }
+import ./importer/reading { is_written_in_full }
 import ./importer/spelling {
   around_is_transitive, decimals_of, exponent_of, fit_in, is_around_at, is_the_number_in,
   whole_digits_of,
@@ -45,7 +46,7 @@ pub proof fn only_a_number_starts_with_a_sign(
   spec text = guard(cell, profile, column).text
 
   claim if is_at_the_front(text, at) and text.bytes[at..] is ['+' | '-' | '@', _, ..] {
-    column is not :text
+    column is :general | :numeric
       and text[at] != '@'
       and any number: Str { is_the_number_in(number, text, profile) }
   }
@@ -156,7 +157,7 @@ pub proof fn harmless_text_is_left_alone(cell: Str, profile: Profile, column: Co
   }
 }
 
-pub proof fn an_unguarded_cell_arrives_as_written_or_as_a_number(
+pub proof fn an_unguarded_cell_arrives_as_written_or_as_a_number_or_date(
   cell: Str,
   profile: Profile,
   column: Column,
@@ -172,8 +173,9 @@ pub proof fn an_unguarded_cell_arrives_as_written_or_as_a_number(
         :general => number.value.replace(".", profile.decimal_mark.symbol) == cell
           and number.value.trim_prefix("-").size <= profile.shown_width
         :numeric => number.harm is not some(:overflowed | :underflowed | :mark_misread | :rounded)
-        :text => false
+        :text | :date => false
       }
+      :date(_) | :date_time(_, _) => column is :date and is_written_in_full(cell, profile)
       else => false
     }
   }
@@ -223,7 +225,7 @@ pub proof fn no_code_loses_a_digit(cell: Str, profile: Profile, column: Column) 
   require not cell.is_empty(), every byte in cell.bytes { '0' <= byte <= '9' }
 
   claim if guard(cell, profile, column).text == cell {
-    column is not :text
+    column is :general | :numeric
       and fit_in(cell, profile.precision)
       and (column is :numeric or cell.bytes is not ['0', _, ..])
   }
@@ -268,8 +270,12 @@ pub proof fn a_text_column_stays_text(cell: Str, profile: Profile) {
   a_guarded_cell_keeps_every_character(cell, profile, :text)
 }
 
-pub proof fn nothing_is_read_as_a_date_or_time(cell: Str, profile: Profile, column: Column) {
-  claim predict(guard(cell, profile, column).text, profile) is :text(_) | :number(_) | :boolean(_)
+pub proof fn only_a_date_column_lets_a_date_through(cell: Str, profile: Profile, column: Column) {
+  claim match predict(guard(cell, profile, column).text, profile) {
+    :text(_) | :number(_) | :boolean(_) => true
+    :date(_) | :date_time(_, _) => column is :date
+    else => false
+  }
 }
 
 // A minus and some digits, and then perhaps a decimal mark and any number of digits.

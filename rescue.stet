@@ -2,13 +2,14 @@
 
 import ./harm { Harm }
 import ./importer/profile { Profile, shows_truth_as }
-import ./importer/reading { Reading, read_cell }
+import ./importer/reading { Reading, is_written_in_full, read_cell }
 
 // What a column is meant to hold, which decides what its cells can afford to lose.
 pub type Column =
   | general  // Anything. A number or a truth value has to be shown just as it was written.
   | text     // Codes, names or prose. Every cell has to stay text.
   | numeric  // Amounts. A number has to keep its value, but not the way that it was written.
+  | date     // Dates. A full one may lose the way that it was written, and the rest stay text.
 
 // Why a cell was guarded: what it would have become, and what's wrong with that.
 pub data Rescue { reading: Reading, harm: Harm }
@@ -39,7 +40,12 @@ fn harm_to(cell: Str, reading: Reading, profile: Profile, column: Column) -> Har
   match reading {
     :text(kept) => if kept == cell { none } else { :trimmed }
     :formula => :executed
-    :fraction | :date(_) | :time(_) | :date_time(_, _) | :error_value => :converted
+    :fraction | :time(_) | :error_value => :converted
+    :date(_) | :date_time(_, _) => if column is :date and is_written_in_full(cell, profile) {
+      none
+    } else {
+      :converted
+    }
     :boolean(value) => if column is :general and shows_truth_as(profile, value, cell) {
       none
     } else {
@@ -47,7 +53,7 @@ fn harm_to(cell: Str, reading: Reading, profile: Profile, column: Column) -> Har
     }
     :number(number) => match column {
       :general => number.harm
-      :text => number.harm else :converted
+      :text | :date => number.harm else :converted
       :numeric => if number.harm is some(harm) and not harm.keeps_number { harm } else { none }
     }
   }

@@ -145,21 +145,21 @@ fn columns_that_guard(cell: Str, profile: Profile = usual) -> List<Column> {
   Column.all.filter(column => guard(cell, profile, column).text != cell)
 }
 
-test "a number that arrives as it was written is only guarded in a text column" {
-  expect columns_that_guard(each("42", "-42", "-0.5")) == [:text]
+test "a number that arrives as it was written is only guarded in a text or date column" {
+  expect columns_that_guard(each("42", "-42", "-0.5")) == [:text, :date]
   expect guard("42", usual, :text).rescue?.harm == :converted
 }
 
 test "a code that looks like an exponent is guarded, however large the exponent is" {
   cell = each("5E-20", "5E-30", "2E-45", "1E+24", "1E+25", "-1.5E+300")
-  expect columns_that_guard(cell) == [:general, :text]
+  expect columns_that_guard(cell) == [:general, :text, :date]
   expect guard(cell, usual).rescue?.harm == :reformatted
 }
 
 test "a numeric column leaves a number alone however it's written" {
   cell =
     each("-1.50", "-007", "+5", " -5 ", "-1e-3", "-.5", "-123456789012345", "-0.30000000000000004")
-  expect columns_that_guard(cell) == [:general, :text]
+  expect columns_that_guard(cell) == [:general, :text, :date]
 }
 
 test "no column lets a number lose a whole digit, or a formula pass for a number" {
@@ -176,7 +176,7 @@ test "a numeric column gives up digits that are decimals as written, or in the v
     "-12345678901234567e-1%",
     "-12345678901234507e-1",
   )
-  expect columns_that_guard(cell) == [:general, :text]
+  expect columns_that_guard(cell) == [:general, :text, :date]
   expect explanation(cell)
     == "would be read as a long number, and its last decimal places would be rounded away"
   expect restore(guard(cell, usual, each(Column.all)).text) == cell
@@ -193,7 +193,7 @@ test "no column gives up a digit that's whole both as written and in the value" 
 test "no column lets a number vanish" {
   cell = each("1E-400", "3.2e-310", "-1E-400", "0.{"0".repeat(307)}1", "1e-306%")
   expect columns_that_guard(cell) == Column.all
-  expect columns_that_guard(each("1E-307", "-1E-307", "0E-400")) == [:general, :text]
+  expect columns_that_guard(each("1E-307", "-1E-307", "0E-400")) == [:general, :text, :date]
 }
 
 test "no currency symbol makes a number of a formula" {
@@ -212,7 +212,7 @@ test "a number loses its padding even where text doesn't" {
   expect guard(" 5", Profile { ..usual, trims_spaces: false }).rescue?.harm == :trimmed
 }
 
-expect columns_that_guard(each("-1,234.50", "-$5", "(5.00)", "-12%")) == [:general, :text]
+expect columns_that_guard(each("-1,234.50", "-$5", "(5.00)", "-12%")) == [:general, :text, :date]
 expect columns_that_guard("-3,14159") == Column.all
 
 const indian = Profile { ..Profile.united_states(), reads_indian_grouping: true }
@@ -249,7 +249,9 @@ test "Indian groups are only a number where the profile says so" {
 
 test "a code that passes for a date is guarded, if the importer looks for dates" {
   cell = each("SEPT2", "3-4", " 1/2 ", "2027-01-08", "16:9", "2027-01-08T09:30")
-  expect columns_that_guard(cell) == Column.all
+  is_full_date = cell.starts_with("2027-01-08")
+  expect columns_that_guard(cell)
+    == Column.all.filter(column => column != :date or not is_full_date)
   expect columns_that_guard(cell, Profile { ..usual, guesses_dates: false, trims_spaces: false })
     == []
 }
@@ -277,7 +279,7 @@ test "a mixed fraction is guarded" {
 test "a truth value is only left alone where it's shown as it was written" {
   expect predict("True", usual) == :boolean(true) and predict("false", usual) == :boolean(false)
   expect columns_that_guard(each("true", "False", "TRUE ")) == Column.all
-  expect columns_that_guard(each("TRUE", "FALSE")) == [:text, :numeric]
+  expect columns_that_guard(each("TRUE", "FALSE")) == [:text, :numeric, :date]
   expect columns_that_guard("true", Profile { ..usual, true_words: [] }) == []
 }
 
@@ -287,7 +289,7 @@ test "a truth value would lose a byte-order mark" {
 
 test "a truth value would be shown as the first of its words" {
   profile = Profile { ..usual, true_words: ["ok", "YES"], false_words: ["FALSE", "NO"] }
-  expect columns_that_guard(each("OK", "FALSE"), profile) == [:text, :numeric]
+  expect columns_that_guard(each("OK", "FALSE"), profile) == [:text, :numeric, :date]
 
   // The Kelvin sign is a capital that matches k, and isn't K.
   expect columns_that_guard(each("YES", "NO", "ok", "O\u{212a}"), profile) == Column.all
@@ -353,7 +355,7 @@ test "an abbreviation that fits two months is a date if either has that day" {
 
 test "a currency symbol isn't hidden by a shorter one" {
   profile = Profile { ..usual, currency_symbols: usual.currency_symbols + ["R$"] }
-  expect columns_that_guard(each("007 R$", "-5 R$"), profile) == [:general, :text]
+  expect columns_that_guard(each("007 R$", "-5 R$"), profile) == [:general, :text, :date]
 }
 
 test "a month's name needn't be all letters, or have English capitals" {

@@ -24,6 +24,9 @@ pub Date is Shown {
   }
 }
 
+// It's full if its day, its month and a four-digit year were all written.
+pub data WrittenDate { date: Date, is_full: Bool }
+
 // A `short` field has one or two digits, and a `long` one has four.
 type Field = short(u8) | long(time.Year) | month_name(time.Month)
 
@@ -52,7 +55,7 @@ const with_month_name: List<List<Role>> = day_first + month_first + year_first
 // A word of the cell, and the month that it's being tried as.
 data MonthWord { word: Str, month: time.Month }
 
-pub fn read_date(text: Str, profile: Profile) -> Date? {
+pub fn read_date(text: Str, profile: Profile) -> WrittenDate? {
   (_, rest) = unicode.split_prefix_where(text, char => char.is_digit() or is_date_punctuation(char))
   if rest.is_empty() { return read_fields(text, none, profile) }
 
@@ -60,8 +63,8 @@ pub fn read_date(text: Str, profile: Profile) -> Date? {
   for names in profile.month_names {
     for index, name in names {
       word = name_at_start(rest, name) else continue
-      if read_fields(text, MonthWord { word, month: index + 1 }, profile) is some(date) {
-        return date
+      if read_fields(text, MonthWord { word, month: index + 1 }, profile) is some(written) {
+        return written
       }
     }
   }
@@ -69,10 +72,14 @@ pub fn read_date(text: Str, profile: Profile) -> Date? {
   none
 }
 
-fn read_fields(text: Str, month_word: MonthWord?, profile: Profile) -> Date? {
+fn read_fields(text: Str, month_word: MonthWord?, profile: Profile) -> WrittenDate? {
   fields = try split_fields(text, month_word, profile)
-  if first_fit(fields, layouts_of(profile.date_order), profile) is some(date) { return date }
-  first_fit(fields, if names_month(fields) { with_month_name } else { with_full_year }, profile)
+  in_order = layouts_of(profile.date_order)
+  in_any_order: [List<Role>] = if names_month(fields) { with_month_name } else { with_full_year }
+  date = try (first_fit(fields, in_order, profile) else first_fit(fields, in_any_order, profile))
+
+  // Three fields are always a day, a month and a year, and only a year can be long.
+  WrittenDate { date, is_full: fields.size == 3 and fields.any(field => field is :long(_)) }
 }
 
 fn layouts_of(order: DateOrder) -> [List<Role>] {

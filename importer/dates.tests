@@ -3,7 +3,7 @@ const american = Profile { date_order: :month_day_year, decimal_mark: :point }
 fn in_order(date_order: DateOrder) -> Profile { Profile { ..american, date_order } }
 
 fn shown(text: Str, profile: Profile = american) -> Text? {
-  read_date(text, profile).map(date => "{date}")
+  read_date(text, profile).map(written => "{written.date}")
 }
 
 test "the profile's order decides which number is which" {
@@ -102,5 +102,6 @@ test "any date is read back from the way its profile writes it" (date: time.Date
 
   found =
     read_date(parts.join(each("/", "-", ".")), Profile { ..in_order(order), earliest_year: 0 })
-  expect found == Date { year: date.year, month: date.month, day: date.day }
+  expect found?.date == Date { year: date.year, month: date.month, day: date.day }
+  expect found?.is_full == true
 }

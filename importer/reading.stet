@@ -69,21 +69,43 @@ pub fn read_cell(cell: Str, profile: Profile) -> Reading {
   // An ASCII plus or minus only starts a formula if it didn't start a number.
   if sign_would_run and first is some('+' | '-') { return :formula }
 
-  if profile.guesses_dates and read_date_or_time(bare, profile) is some(found) { return found }
+  if profile.guesses_dates and read_date_or_time(bare, profile) is some(found) {
+    return found.reading
+  }
+
   if is_one_of(bare, profile.true_words) { return :boolean(true) }
   if is_one_of(bare, profile.false_words) { return :boolean(false) }
   if is_one_of(bare, profile.error_words) { return :error_value }
   :text(if profile.trims_spaces { bare } else { unmarked })
 }
 
-fn read_date_or_time(text: Str, profile: Profile) -> Reading? {
+// Whether a cell that's read as a date is a full one, with no time or with a time of day. Its
+// reading can't tell, since 3/4/27 9:60 has the same one as 3/4/2027 10:00.
+pub fn is_written_in_full(cell: Str, profile: Profile) -> Bool {
+  read_date_or_time(cell.trim_prefix(byte_order_mark).trim(), profile) is some(found)
+    and found.is_full_date
+}
+
+data DateOrTime { reading: Reading, is_full_date: Bool }
+
+fn read_date_or_time(text: Str, profile: Profile) -> DateOrTime? {
   // Most cells are words, which this spares a search through the months' names.
   if not text.bytes.any(byte => byte.is_digit()) { return none }
 
-  if read_date(text, profile) is some(date) { return :date(date) }
-  if read_time(text) is some(time) { return :time(time) }
-  (before, time) = try cut_last_time(text)
-  :date_time(try read_date(before, profile), time)
+  if read_date(text, profile) is some(day) {
+    return DateOrTime { reading: :date(day.date), is_full_date: day.is_full }
+  }
+
+  if read_time(text) is some(clock) {
+    return DateOrTime { reading: :time(clock.time), is_full_date: false }
+  }
+
+  (before, clock) = try cut_last_time(text)
+  day = try read_date(before, profile)
+  DateOrTime {
+    reading: :date_time(day.date, clock.time),
+    is_full_date: day.is_full and clock.is_time_of_day,
+  }
 }
 
 fn is_one_of(text: Str, words: [Text]) -> Bool {

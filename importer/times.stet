@@ -18,7 +18,11 @@ pub Time is Shown {
   fn text(self) -> Text { "{@hours}:{@minutes.zero_pad(2)}:{@seconds.zero_pad(2)}" }
 }
 
-pub fn read_time(text: Str) -> Time? {
+// A time of day has its hour written, and nothing in it runs past 23 hours, or 59 minutes or
+// seconds.
+pub data WrittenTime { time: Time, is_time_of_day: Bool }
+
+pub fn read_time(text: Str) -> WrittenTime? {
   (clock, half_day) = cut_half_day(text)
   (whole, decimals) = clock.cut_in(decimal_marks)
   if decimals is some(part) and not has_only_digits(part) { return none }
@@ -29,14 +33,17 @@ pub fn read_time(text: Str) -> Time? {
   match fields {
     [hours] if decimals is none and half_day is not none => time_of(hours, 0, 0, half_day)
     [hours, minutes] if decimals is none => time_of(hours, minutes, 0, half_day)
-    [minutes, seconds] => time_of(0, minutes, seconds, half_day)
+    [minutes, seconds] => WrittenTime {
+      ..try time_of(0, minutes, seconds, half_day),
+      is_time_of_day: false,
+    }
     [hours, minutes, seconds] => time_of(hours, minutes, seconds, half_day)
     else => none
   }
 }
 
 // Splits text such as "1/8/27 9:30 PM" or "2027-01-08T21:30" just before its time.
-pub fn cut_last_time(text: Str) -> (Str, Time)? {
+pub fn cut_last_time(text: Str) -> (Str, WrittenTime)? {
   before = cut_half_day(text).0.trim_end_chars(clock_characters)
   time = try read_time(text.last_bytes(text.size - before.size))
   rest = before.strip_suffix("T") else trim_gaps(before)
@@ -54,7 +61,7 @@ fn cut_half_day(text: Str) -> (Str, HalfDay?) {
   }
 }
 
-fn time_of(hours: Field, minutes: Field, seconds: Field, half_day: HalfDay?) -> Time? {
+fn time_of(hours: Field, minutes: Field, seconds: Field, half_day: HalfDay?) -> WrittenTime? {
   hours_since_midnight = match half_day {
     none => hours
     _ if hours > 12 => return none
@@ -63,5 +70,8 @@ fn time_of(hours: Field, minutes: Field, seconds: Field, half_day: HalfDay?) -> 
   }
 
   total = (hours_since_midnight * 60 + minutes) * 60 + seconds
-  Time { hours: total / 3600, minutes: total / 60 % 60, seconds: total % 60 }
+  WrittenTime {
+    time: Time { hours: total / 3600, minutes: total / 60 % 60, seconds: total % 60 },
+    is_time_of_day: hours < 24 and minutes < 60 and seconds < 60,
+  }
 }

@@ -1,4 +1,4 @@
-fn shown(text: Str) -> Text? { read_time(text).map(time => "{time}") }
+fn shown(text: Str) -> Text? { read_time(text).map(written => "{written.time}") }
 
 expect shown("16:9") == "16:09:00"
 expect shown(each("01:02:03", "1:2:3.456", "1:2:3,456")) == "1:02:03"
@@ -16,7 +16,7 @@ test "what only resembles a time isn't one" {
 }
 
 test "a time is cut from the date before it" {
-  evening = Time { hours: 21, minutes: 30, seconds: 0 }
+  evening = WrittenTime { time: Time { hours: 21, minutes: 30, seconds: 0 }, is_time_of_day: true }
   expect cut_last_time(each("1/8 21:30", "1/8, 9:30 PM", "1/8T21:30:00.0")) == ("1/8", evening)
   expect cut_last_time(each("21:30", "1/8/21:30", "1/8 21", "1/8T21:30Z")) is none
 }

@@ -103,7 +103,7 @@ fn expect_its_number(
   for column in Column.all {
     is_safe = match column {
       :general => is_shown_as_written
-      :text => false
+      :text | :date => false
       :numeric => keeps_whole_part and (exact.is_zero() or not is_too_small)
     }
 

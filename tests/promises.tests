@@ -179,10 +179,25 @@ fn is_an_amount(text: Str) -> Bool {
     and (exponent else "0").trim_prefix("-").trim_prefix("+").bytes.all(byte => byte.is_digit())
 }
 
+// Whether its first three parts are a year of four digits, a month and a day, in some order.
+fn has_a_full_date(text: Str) -> Bool {
+  sizes = text.replace("Mar", " 3 ").bytes
+    .split_where(byte => not byte.is_digit())
+    .map(part => Int(part.size))
+  sizes.filter(size => size > 0).first_items(3).sorted() is [1 | 2, 1 | 2, 4]
+}
+
 fn expect_harmless(cell: Str, profile: Profile, column: Column) {
   bare = cell.trim_prefix("\u{feff}").trim()
-  if starts_like_a_formula(cell, profile) { expect column != :text and is_an_amount(bare) }
-  if would_lose_a_character(cell, profile) { expect column is :numeric and is_an_amount(bare) }
+  if starts_like_a_formula(cell, profile) {
+    expect column is :general | :numeric and is_an_amount(bare)
+  }
+
+  if would_lose_a_character(cell, profile) {
+    expect (column is :numeric and is_an_amount(bare))
+      or (column is :date and has_a_full_date(bare))
+  }
+
   if profile.true_words.has(bare) { expect column is :general and cell == bare }
   expect not profile.error_words.has(bare)
   expect not bare.starts_with("=") and not bare.starts_with("＝")
@@ -191,7 +206,7 @@ fn expect_harmless(cell: Str, profile: Profile, column: Column) {
   if profile.decimal_mark is :comma and cell.has('.') { return }
   with_point = cell.replace(profile.decimal_mark.symbol, ".")
   value = with_point.trim_prefix("\u{feff}").trim().to_float() else return
-  expect column != :text and value.is_finite()
+  expect column is :general | :numeric and value.is_finite()
   if column is :general {
     expect value.to_fixed(9).without_trailing_zeros() == with_point or "{value}" == with_point
   }
