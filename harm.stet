@@ -13,4 +13,5 @@ pub table Harm     | keeps_number: Bool | consequence: Str {
   converted        | true               | "it would no longer be text"
   trimmed          | true               | "the white space around it would be lost"
   looks_guarded    | false              | "its own apostrophe would be taken for a guard"
+  not_as_meant     | false              | "that isn't what was meant"
 }

@@ -8,10 +8,15 @@ import ./importer/spelling {
   around_is_transitive, decimals_of, exponent_of, fit_in, is_around_at, is_the_number_in,
   whole_digits_of,
 }
-import ./safecells { Column, Profile, guard, guard_rows, predict, restore, restore_rows }
+import ./safecells { Column, Notation, Profile, guard, guard_rows, predict, restore, restore_rows }
 
-pub proof fn nothing_is_read_as_a_formula(cell: Str, profile: Profile, column: Column) {
-  claim predict(guard(cell, profile, column).text, profile) is not :formula
+pub proof fn nothing_is_read_as_a_formula(
+  cell: Str,
+  profile: Profile,
+  column: Column,
+  notation: Notation,
+) {
+  claim predict(guard(cell, profile, column, notation).text, profile) is not :formula
 }
 
 // Whether there are only invisible characters before the byte at `at`, or none at all.
@@ -26,9 +31,10 @@ pub proof fn nothing_starts_with_an_equals_sign(
   cell: Str,
   profile: Profile,
   column: Column,
+  notation: Notation,
   at: Size,
 ) {
-  spec text = guard(cell, profile, column).text
+  spec text = guard(cell, profile, column, notation).text
 
   claim if is_at_the_front(text, at) { text[at] != '=' and not text.bytes[at..].starts_with("＝") }
 
@@ -39,11 +45,12 @@ pub proof fn only_a_number_starts_with_a_sign(
   cell: Str,
   profile: Profile,
   column: Column,
+  notation: Notation,
   at: Size,
 ) {
   require profile.signs_start_formulas
 
-  spec text = guard(cell, profile, column).text
+  spec text = guard(cell, profile, column, notation).text
 
   claim if is_at_the_front(text, at) and text.bytes[at..] is ['+' | '-' | '@', _, ..] {
     column is :general | :numeric
@@ -59,12 +66,13 @@ pub proof fn a_full_width_sign_at_the_front_stands_alone(
   cell: Str,
   profile: Profile,
   column: Column,
+  notation: Notation,
   at: Size,
   sign: Str,
 ) {
   require profile.signs_start_formulas, sign is "＋" | "－" | "＠"
 
-  spec text = guard(cell, profile, column).text
+  spec text = guard(cell, profile, column, notation).text
 
   claim if is_at_the_front(text, at) and text.bytes[at..].starts_with(sign) {
     text.size == at + sign.size
@@ -106,8 +114,9 @@ pub proof fn a_guard_is_an_apostrophe_and_seldom_a_backtick(
   cell: Str,
   profile: Profile,
   column: Column,
+  notation: Notation,
 ) {
-  spec text = guard(cell, profile, column).text
+  spec text = guard(cell, profile, column, notation).text
 
   claim text == cell or text == "'" + cell or text == "'" + cell + "`"
   claim if text == "'" + cell + "`" {
@@ -116,8 +125,13 @@ pub proof fn a_guard_is_an_apostrophe_and_seldom_a_backtick(
   }
 }
 
-pub proof fn a_guarded_cell_keeps_every_character(cell: Str, profile: Profile, column: Column) {
-  spec safe = guard(cell, profile, column)
+pub proof fn a_guarded_cell_keeps_every_character(
+  cell: Str,
+  profile: Profile,
+  column: Column,
+  notation: Notation,
+) {
+  spec safe = guard(cell, profile, column, notation)
 
   claim if safe.text != cell {
     predict(safe.text, profile) is :text(kept)
@@ -131,29 +145,41 @@ pub proof fn trimming_takes_nothing_from_a_guarded_cell(
   cell: Str,
   profile: Profile,
   column: Column,
+  notation: Notation,
 ) {
   require profile.trims_spaces, not profile.hides_apostrophe
 
-  spec text = guard(cell, profile, column).text
+  spec text = guard(cell, profile, column, notation).text
 
   claim if text != cell { text.trim() == text }
 }
 
-pub proof fn restoring_undoes_guarding(cell: Str, profile: Profile, column: Column) {
-  claim restore(guard(cell, profile, column).text) == cell
+pub proof fn restoring_undoes_guarding(
+  cell: Str,
+  profile: Profile,
+  column: Column,
+  notation: Notation,
+) {
+  claim restore(guard(cell, profile, column, notation).text) == cell
 }
 
 pub proof fn restoring_undoes_guarding_rows(
   rows: [List<Text>],
   profile: Profile,
   columns: [Column],
+  notation: Notation,
 ) {
-  claim restore_rows(guard_rows(rows, profile, columns).rows) == rows
+  claim restore_rows(guard_rows(rows, profile, columns, notation).rows) == rows
 }
 
-pub proof fn harmless_text_is_left_alone(cell: Str, profile: Profile, column: Column) {
+pub proof fn harmless_text_is_left_alone(
+  cell: Str,
+  profile: Profile,
+  column: Column,
+  notation: Notation,
+) {
   claim if predict(cell, profile) is :text(kept) and kept == cell and not cell.starts_with("'") {
-    guard(cell, profile, column).text == cell
+    guard(cell, profile, column, notation).text == cell
   }
 }
 
@@ -161,8 +187,9 @@ pub proof fn an_unguarded_cell_arrives_as_written_or_as_a_number_or_date(
   cell: Str,
   profile: Profile,
   column: Column,
+  notation: Notation,
 ) {
-  claim if guard(cell, profile, column).text == cell {
+  claim if guard(cell, profile, column, notation).text == cell {
     match predict(cell, profile) {
       :text(kept) => kept == cell
       :boolean(true) =>
@@ -187,10 +214,12 @@ pub proof fn only_a_plain_number_is_left_alone_outside_a_numeric_column(
   cell: Str,
   profile: Profile,
   column: Column,
+  notation: Notation,
 ) {
   require column is not :numeric
 
-  claim if guard(cell, profile, column).text == cell and predict(cell, profile) is :number(_) {
+  claim if guard(cell, profile, column, notation).text == cell
+      and predict(cell, profile) is :number(_) {
     every at, byte in cell.bytes {
       '0' <= byte <= '9' or byte == profile.decimal_mark.byte or (at == 0 and byte == '-')
     }
@@ -203,8 +232,10 @@ pub proof fn an_unguarded_number_has_room_for_its_digits(
   cell: Str,
   profile: Profile,
   column: Column,
+  notation: Notation,
 ) {
-  claim if guard(cell, profile, column).text == cell and predict(cell, profile) is :number(_) {
+  claim if guard(cell, profile, column, notation).text == cell
+      and predict(cell, profile) is :number(_) {
     any number: Str {
       whole = whole_digits_of(number, profile)
       turned_to_decimals = (if cell.has('%') { 2 } else { 0 }) - exponent_of(number)
@@ -221,10 +252,15 @@ pub proof fn an_unguarded_number_has_room_for_its_digits(
 }
 
 // This holds even if `predict` is wrong about what's a number.
-pub proof fn no_code_loses_a_digit(cell: Str, profile: Profile, column: Column) {
+pub proof fn no_code_loses_a_digit(
+  cell: Str,
+  profile: Profile,
+  column: Column,
+  notation: Notation,
+) {
   require not cell.is_empty(), every byte in cell.bytes { '0' <= byte <= '9' }
 
-  claim if guard(cell, profile, column).text == cell {
+  claim if guard(cell, profile, column, notation).text == cell {
     column is :general | :numeric
       and fit_in(cell, profile.precision)
       and (column is :numeric or cell.bytes is not ['0', _, ..])
@@ -242,16 +278,45 @@ proof fn digits_are_a_numeral(cell: Str, profile: Profile) {
   }
 }
 
-pub proof fn every_guard_is_explained(cell: Str, profile: Profile, column: Column) {
-  spec safe = guard(cell, profile, column)
+pub proof fn every_guard_is_explained(
+  cell: Str,
+  profile: Profile,
+  column: Column,
+  notation: Notation,
+) {
+  spec safe = guard(cell, profile, column, notation)
 
   claim (safe.rescue is none) == (safe.text == cell)
   claim if safe.rescue is some(rescue) { rescue.reading == predict(cell, profile) }
 }
 
-pub proof fn the_reason_fits_the_cell(cell: Str, profile: Profile, column: Column) {
-  claim if guard(cell, profile, column).rescue is some(rescue) {
+// Whether it's read as a number or a date, and as the same one with the caller's habits in place of
+// the profile's. It's kept apart from `Notation.means`, to check it.
+spec fn is_read_as_meant(cell: Str, profile: Profile, notation: Notation) -> Bool {
+  mine = Profile {
+    ..profile,
+    date_order: notation.date_order else profile.date_order,
+    decimal_mark: notation.decimal_mark else profile.decimal_mark,
+    group_mark: notation.group_mark else profile.group_mark,
+  }
+
+  match predict(cell, profile) {
+    :number(found) => predict(cell, mine) is :number(meant) and meant.value == found.value
+    :date(_) | :date_time(_, _) => predict(cell, mine) == predict(cell, profile)
+    else => false
+  }
+}
+
+pub proof fn the_reason_fits_the_cell(
+  cell: Str,
+  profile: Profile,
+  column: Column,
+  notation: Notation,
+) {
+  claim if guard(cell, profile, column, notation).rescue is some(rescue) {
     match rescue.reading {
+      :number(_) | :date(_) | :date_time(_, _) if rescue.harm is :not_as_meant =>
+        not is_read_as_meant(cell, profile, notation)
       :text(_) => rescue.harm == if cell.starts_with("'") { :looks_guarded } else { :trimmed }
       :formula => rescue.harm is :executed
       :number(number) => rescue.harm == (number.harm else :converted)
@@ -261,17 +326,22 @@ pub proof fn the_reason_fits_the_cell(cell: Str, profile: Profile, column: Colum
   }
 }
 
-pub proof fn a_text_column_stays_text(cell: Str, profile: Profile) {
-  spec text = guard(cell, profile, :text).text
+pub proof fn a_text_column_stays_text(cell: Str, profile: Profile, notation: Notation) {
+  spec text = guard(cell, profile, :text, notation).text
 
   claim predict(text, profile) is :text(kept)
     and text == if text != cell and profile.hides_apostrophe { "'" + kept } else { kept }
 
-  a_guarded_cell_keeps_every_character(cell, profile, :text)
+  a_guarded_cell_keeps_every_character(cell, profile, :text, notation)
 }
 
-pub proof fn only_a_date_column_lets_a_date_through(cell: Str, profile: Profile, column: Column) {
-  claim match predict(guard(cell, profile, column).text, profile) {
+pub proof fn only_a_date_column_lets_a_date_through(
+  cell: Str,
+  profile: Profile,
+  column: Column,
+  notation: Notation,
+) {
+  claim match predict(guard(cell, profile, column, notation).text, profile) {
     :text(_) | :number(_) | :boolean(_) => true
     :date(_) | :date_time(_, _) => column is :date
     else => false

@@ -3,6 +3,7 @@
 import ./harm { Harm }
 import ./importer/profile { Profile, shows_truth_as }
 import ./importer/reading { Reading, is_written_in_full, read_cell }
+import ./notation { Notation }
 
 // What a column is meant to hold, which decides what its cells can afford to lose.
 pub type Column =
@@ -10,6 +11,9 @@ pub type Column =
   | text     // Codes, names or prose. Every cell has to stay text.
   | numeric  // Amounts. A number has to keep its value, but not the way that it was written.
   | date     // Dates. A full one may lose the way that it was written, and the rest stay text.
+
+// Whether its cells should arrive as numbers or dates, to be added up or sorted.
+internal fn Column.holds_values(self) -> Bool { self is :numeric | :date }
 
 // Why a cell was guarded: what it would have become, and what's wrong with that.
 pub data Rescue { reading: Reading, harm: Harm }
@@ -29,10 +33,13 @@ fn is_long_number(reading: Reading) -> Bool {
 }
 
 // Returns none if the cell is safe as it is.
-pub fn rescue_for(cell: Str, profile: Profile, column: Column) -> Rescue? {
+pub fn rescue_for(cell: Str, profile: Profile, column: Column, notation: Notation) -> Rescue? {
   reading = read_cell(cell, profile)
-  harm = try harm_to(cell, reading, profile, column)
-  Rescue { reading, harm }
+  if harm_to(cell, reading, profile, column) is some(harm) { return Rescue { reading, harm } }
+
+  is_misread =
+    column.holds_values() and reading is not :text(_) and not notation.means(cell, reading, profile)
+  if is_misread { Rescue { reading, harm: :not_as_meant } } else { none }
 }
 
 fn harm_to(cell: Str, reading: Reading, profile: Profile, column: Column) -> Harm? {

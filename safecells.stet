@@ -13,6 +13,7 @@ import ./importer/numbers
 import ./importer/profile as profiles
 import ./importer/reading
 import ./importer/times
+import ./notation as notations
 import ./rescue as rescues
 
 pub type Profile = profiles.Profile
@@ -22,6 +23,7 @@ pub type GroupMark = profiles.GroupMark
 pub type DigitCount = profiles.DigitCount
 pub type MonthNames = profiles.MonthNames
 pub type Column = rescues.Column
+pub type Notation = notations.Notation
 pub type Reading = reading.Reading
 pub type Number = numbers.Number
 pub type Date = dates.Date
@@ -35,13 +37,20 @@ pub data SafeCell { text: Text, rescue: Rescue? }
 // Returns what the importer would make of a cell that's exported as it is.
 pub fn predict(cell: Str, profile: Profile) -> Reading { reading.read_cell(cell, profile) }
 
-// Returns the cell with a guard if it needs one, and otherwise unchanged.
-pub fn guard(cell: Str, profile: Profile, column: Column = :general) -> SafeCell {
+// Returns the cell with a guard if it needs one, and otherwise unchanged. In a numeric or date
+// column, `notation` says what the cell means, and it's guarded if it would arrive as another
+// value.
+pub fn guard(
+  cell: Str,
+  profile: Profile,
+  column: Column = :general,
+  notation: Notation = Notation {},
+) -> SafeCell {
   claim restore(result.text) == cell
   claim (result.rescue is none) == (result.text == cell)
   claim terminates
 
-  rescue = rescues.rescue_for(cell, profile, column)
+  rescue = rescues.rescue_for(cell, profile, column, notation)
   SafeCell { text: if rescue is none { cell } else { guards.put_on(cell, profile) }, rescue }
 }
 
@@ -59,9 +68,16 @@ pub CellRescue is Shown {
 }
 
 // Whether it's the rescue that `guard` gives the cell in its column of these.
-spec fn CellRescue.explains(self, cells: [Text], profile: Profile, columns: [Column]) -> Bool {
+spec fn CellRescue.explains(
+  self,
+  cells: [Text],
+  profile: Profile,
+  columns: [Column],
+  notation: Notation,
+) -> Bool {
   @column < cells.size
-    and guard(cells[@column], profile, columns.get(@column) else :general).rescue == @rescue
+    and guard(cells[@column], profile, columns.get(@column) else :general, notation).rescue
+      == @rescue
 }
 
 // The order is strict, so no two of them are for the same cell.
@@ -75,11 +91,17 @@ spec fn in_reading_order(found: [CellRescue]) -> Bool {
 
 // Guards each cell as its column requires. Rows may differ in length, and a cell that's past the
 // end of `columns` is in a general one.
-pub fn guard_rows(rows: [List<Text>], profile: Profile, columns: [Column] = []) -> SafeRows {
+pub fn guard_rows(
+  rows: [List<Text>],
+  profile: Profile,
+  columns: [Column] = [],
+  notation: Notation = Notation {},
+) -> SafeRows {
   claim result.rows.size == rows.size
   claim every row, cells in rows {
     result.rows[row].size == cells.size and every column, cell in cells {
-      result.rows[row][column] == guard(cell, profile, columns.get(column) else :general).text
+      result.rows[row][column]
+        == guard(cell, profile, columns.get(column) else :general, notation).text
     }
   }
 
@@ -89,7 +111,7 @@ pub fn guard_rows(rows: [List<Text>], profile: Profile, columns: [Column] = []) 
 
   // Each guarded cell has its own rescue, and there are no others.
   claim every found in result.rescues {
-    found.row < rows.size and found.explains(rows[found.row], profile, columns)
+    found.row < rows.size and found.explains(rows[found.row], profile, columns, notation)
   }
 
   claim every row, cells in rows {
@@ -105,10 +127,10 @@ pub fn guard_rows(rows: [List<Text>], profile: Profile, columns: [Column] = []) 
   var safe_rows = List<List<Text>>(), cell_rescues = List<CellRescue>()
   for row, cells in rows {
     invariant every found in cell_rescues {
-      found.row < row and found.explains(rows[found.row], profile, columns)
+      found.row < row and found.explains(rows[found.row], profile, columns, notation)
     }
 
-    safe_rows.push(guard_row(cells, row, profile, columns, edit cell_rescues))
+    safe_rows.push(guard_row(cells, row, profile, columns, notation, edit cell_rescues))
   }
 
   SafeRows { rows: safe_rows, rescues: cell_rescues }
@@ -119,19 +141,20 @@ fn guard_row(
   row: Size,
   profile: Profile,
   columns: [Column],
+  notation: Notation,
   edit cell_rescues: List<CellRescue>,
 ) -> List<Text> {
   claim result.size == cells.size
   claim every column, cell in cells { restore(result[column]) == cell }
   claim every column, cell in cells {
-    result[column] == guard(cell, profile, columns.get(column) else :general).text
+    result[column] == guard(cell, profile, columns.get(column) else :general, notation).text
   }
 
   spec earlier = old cell_rescues
 
   claim earlier.is_prefix_of(cell_rescues)
   claim every at in earlier.size..cell_rescues.size {
-    cell_rescues[at].row == row and cell_rescues[at].explains(cells, profile, columns)
+    cell_rescues[at].row == row and cell_rescues[at].explains(cells, profile, columns, notation)
   }
 
   claim every column, cell in cells {
@@ -150,7 +173,7 @@ fn guard_row(
     invariant texts.size == column
       and every done in 0..column { restore(texts[done]) == cells[done] }
 
-    safe = guard(cell, profile, columns.get(column) else :general)
+    safe = guard(cell, profile, columns.get(column) else :general, notation)
     if safe.rescue is some(rescue) { cell_rescues.push(CellRescue { row, column, rescue }) }
     texts.push(safe.text)
   }

@@ -139,7 +139,7 @@ test "a rescue doesn't print a number of twelve or more digits" {
 }
 
 expect Harm.all.filter(harm => not harm.keeps_number)
-  == [:executed, :overflowed, :underflowed, :mark_misread, :rounded, :looks_guarded]
+  == [:executed, :overflowed, :underflowed, :mark_misread, :rounded, :looks_guarded, :not_as_meant]
 
 fn columns_that_guard(cell: Str, profile: Profile = usual) -> List<Column> {
   Column.all.filter(column => guard(cell, profile, column).text != cell)

@@ -1,7 +1,7 @@
 // Tries the package's promises on cells that are put together from troublesome pieces, since random
 // text is hardly ever a number or a date.
 
-import safecells { Column, Profile, guard, predict, restore }
+import safecells { Column, Notation, Profile, guard, predict, restore }
 import unicode
 
 const pieces: List<Text> = [
@@ -116,8 +116,13 @@ test "the promises hold for longer cells" (picks: List<u8>, habits: Habits) {
   expect_promises(cell, with_habits(region, habits))
 }
 
-test "any text survives any profile" (cell: Text, profile: Profile, column: Column) {
-  safe = guard(cell, profile, column)
+test "any text survives any profile" (
+  cell: Text,
+  profile: Profile,
+  column: Column,
+  notation: Notation,
+) {
+  safe = guard(cell, profile, column, notation)
   expect restore(safe.text) == cell and predict(safe.text, profile) != :formula
 }
 

@@ -1,0 +1,114 @@
+// Tries values that are written one way on an importer that reads them another.
+
+import safecells {
+  Column, DateOrder, DecimalMark, GroupMark, Notation, Profile, guard, predict, restore,
+}
+
+const american = Profile.united_states()
+const german = Profile.germany()
+const day_first = Notation { date_order: :day_month_year }
+const with_point = Notation { decimal_mark: :point }
+
+// Returns the words of the cell's rescue, or none if it's left alone.
+fn reason(cell: Str, profile: Profile, column: Column, notation: Notation) -> Text? {
+  safe = guard(cell, profile, column, notation)
+  expect safe.text == if safe.rescue is none { "{cell}" } else { "'{cell}" }
+  expect restore(safe.text) == cell
+  safe.rescue.map(rescue => "{rescue}")
+}
+
+fn not_meant(reading: Str) -> Text { "would be read as {reading}, and that isn't what was meant" }
+
+test "a date is guarded unless the importer would read it as it was meant" {
+  (cell, reading) = each(
+    ("03/04/2027", "the date 4 March 2027"),
+    ("04/13/2027", "the date 13 April 2027"),
+    ("03/04/2027 9:30", "the time 9:30:00 on 4 March 2027"),
+  )
+  expect reason(cell, american, :date, day_first) == not_meant(reading)
+}
+
+test "a date is left alone if the order makes no difference, or if it stays text" {
+  cell = each("13/04/2027", "05/05/2027", "2027-04-03", "3 Apr 2027", "05/05/2027 9:30")
+  expect reason(cell, american, :date, day_first) is none
+}
+
+test "an amount is guarded unless the importer would read it as it was meant" {
+  expect reason("-1.234", german, :numeric, with_point) == not_meant("the number -1234")
+  expect reason("1,5", german, :numeric, with_point) == not_meant("the number 1.5")
+  expect reason("411.111.111.111", german, :numeric, with_point) == not_meant("a long number")
+  expect reason(each("-42", "1E3"), german, :numeric, with_point) is none
+  expect reason("-1.234", german, :numeric, Notation {}) is none
+}
+
+test "only the values are compared, and not what else would happen to them" {
+  expect predict("0,000", american) is :number(meant) and meant.harm == :mark_misread
+  expect reason("0,000", german, :numeric, with_point) is none
+}
+
+test "a cell that's guarded for another reason keeps that reason" {
+  expect reason("-3.14159", german, :numeric, with_point)
+    == "would be read as the number -314159, and a mark in it would be taken for a thousands separator"
+  expect reason("3/4/27", american, :date, day_first)
+    == "would be read as the date 4 March 2027, and it would no longer be text"
+}
+
+test "general and text columns take no notice of how values are written" {
+  expect reason("1,5", german, :general, with_point) is none
+  expect guard("1,5", german, :text, with_point) == guard("1,5", german, :text)
+}
+
+test "a group mark that's left out is the profile's" {
+  opposite = Notation { ..with_point, group_mark: :opposite }
+  expect reason("-1 234", Profile.france(), :numeric, with_point) is none
+  expect reason("-1 234", Profile.france(), :numeric, opposite) == not_meant("the number -1234")
+}
+
+// The rest start from a value and write it out, so they know what was meant without the package.
+
+test "an amount with no guard is text or the one that was written, whoever reads it" {
+  (decimal_mark, group_mark) = (each(DecimalMark.all), each(GroupMark.all))
+  profile = Profile {
+    ..german,
+    decimal_mark: each(DecimalMark.all),
+    group_mark: each(GroupMark.all),
+  }
+
+  group = match group_mark {
+    :opposite => if decimal_mark is :point { "," } else { "." }
+    :space => " "
+    :apostrophe => "'"
+    :ungrouped => ""
+  }
+
+  for whole in ["0", "-1", "12", "-123", "1_234", "-1_234_567"] {
+    for decimals in ["", ".5", ".56", ".567", ".2027"] {
+      value = whole.replace("_", "") + decimals
+      cell = whole.replace("_", group) + decimals.replace(".", decimal_mark.symbol)
+      safe = guard(cell, profile, :numeric, Notation { decimal_mark, group_mark })
+      is_read_right = predict(cell, profile) is :number(number) and number.value == value
+      expect if is_read_right { safe.text == cell } else { predict(safe.text, profile) is :text(_) }
+    }
+  }
+}
+
+test "a date with no guard is text or the one that was written, whoever reads it" {
+  date_order = each(DateOrder.all)
+  profile = Profile { ..german, date_order: each(DateOrder.all) }
+  for month in 1..=12 {
+    for day in 1..=31 {
+      cell = match date_order {
+        :day_month_year => "{day}.{month}.2027"
+        :month_day_year => "{month}/{day}/2027"
+        :year_month_day => "2027-{month}-{day}"
+      }
+
+      safe = guard(cell, profile, :date, Notation { date_order })
+      is_read_right = predict(cell, profile) is :date(date)
+        and date.year == 2027
+        and date.month == month
+        and date.day == day
+      expect if is_read_right { safe.text == cell } else { predict(safe.text, profile) is :text(_) }
+    }
+  }
+}
