@@ -2,7 +2,7 @@
 
 import ./harm { Harm }
 import ./importer/profile { Profile, shows_truth_as }
-import ./importer/reading { Reading, is_written_in_full, read_cell }
+import ./importer/reading { Reading, is_written_in_full }
 import ./notation { Notation }
 
 // What a column is meant to hold, which decides what its cells can afford to lose.
@@ -33,8 +33,13 @@ fn is_long_number(reading: Reading) -> Bool {
 }
 
 // Returns none if the cell is safe as it is.
-pub fn rescue_for(cell: Str, profile: Profile, column: Column, notation: Notation) -> Rescue? {
-  reading = read_cell(cell, profile)
+pub fn rescue_for(
+  cell: Str,
+  take reading: Reading,
+  profile: Profile,
+  column: Column,
+  notation: Notation,
+) -> Rescue? {
   if harm_to(cell, reading, profile, column) is some(harm) { return Rescue { reading, harm } }
 
   is_misread =

@@ -31,8 +31,9 @@ pub type Time = times.Time
 pub type Harm = harm.Harm
 pub type Rescue = rescues.Rescue
 
-// The text to export. It has a rescue exactly when it was given a guard.
-pub data SafeCell { text: Text, rescue: Rescue? }
+// The text to export. It has a rescue exactly when it was given a guard. A misfit is a cell of a
+// numeric or date column that isn't empty and will arrive as text, with or without a guard.
+pub data SafeCell { text: Text, rescue: Rescue?, is_misfit: Bool = false }
 
 // Returns what the importer would make of a cell that's exported as it is.
 pub fn predict(cell: Str, profile: Profile) -> Reading { reading.read_cell(cell, profile) }
@@ -50,15 +51,21 @@ pub fn guard(
   claim (result.rescue is none) == (result.text == cell)
   claim terminates
 
-  rescue = rescues.rescue_for(cell, profile, column, notation)
-  SafeCell { text: if rescue is none { cell } else { guards.put_on(cell, profile) }, rescue }
+  prediction = predict(cell, profile)
+  is_text = prediction is :text(_)
+  rescue = rescues.rescue_for(cell, prediction, profile, column, notation)
+  SafeCell {
+    text: if rescue is none { cell } else { guards.put_on(cell, profile) },
+    is_misfit: column.holds_values() and not cell.is_empty() and (is_text or rescue is not none),
+    rescue,
+  }
 }
 
 // Returns the original of a text that came from `guard`, whichever profile that was given.
 pub fn restore(safe_text: Str) -> Str { guards.take_off(safe_text) }
 
-// The rows to export, and a rescue for each cell that was guarded, in reading order.
-pub data SafeRows { rows: List<List<Text>>, rescues: List<CellRescue> }
+// The rows to export, a rescue for each cell that was guarded, and the misfits, in reading order.
+pub data SafeRows { rows: List<List<Text>>, rescues: List<CellRescue>, misfits: List<Misfit> = [] }
 
 // `row` and `column` are indexes, from 0. They're shown from 1, as a spreadsheet counts.
 pub data CellRescue { row: Size, column: Size, rescue: Rescue }
@@ -86,6 +93,15 @@ spec fn in_reading_order(found: [CellRescue]) -> Bool {
     every earlier in found[..at] {
       earlier.row < later.row or (earlier.row == later.row and earlier.column < later.column)
     }
+  }
+}
+
+// Its position is counted as a rescue's is, and `kind` is that of its column.
+pub data Misfit { row: Size, column: Size, kind: Column }
+
+pub Misfit is Shown {
+  fn text(self) -> Text {
+    "row {@row + 1}, column {@column + 1} would arrive as text in a {@kind.name} column"
   }
 }
 
@@ -124,16 +140,18 @@ pub fn guard_rows(
 
   claim in_reading_order(result.rescues)
 
-  var safe_rows = List<List<Text>>(), cell_rescues = List<CellRescue>()
+  var safe_rows = List<List<Text>>(), cell_rescues = List<CellRescue>(), misfits = List<Misfit>()
   for row, cells in rows {
     invariant every found in cell_rescues {
       found.row < row and found.explains(rows[found.row], profile, columns, notation)
     }
 
-    safe_rows.push(guard_row(cells, row, profile, columns, notation, edit cell_rescues))
+    safe_rows.push(
+      guard_row(cells, row, profile, columns, notation, edit cell_rescues, edit misfits)
+    )
   }
 
-  SafeRows { rows: safe_rows, rescues: cell_rescues }
+  SafeRows { rows: safe_rows, rescues: cell_rescues, misfits }
 }
 
 fn guard_row(
@@ -143,6 +161,7 @@ fn guard_row(
   columns: [Column],
   notation: Notation,
   edit cell_rescues: List<CellRescue>,
+  edit misfits: List<Misfit>,
 ) -> List<Text> {
   claim result.size == cells.size
   claim every column, cell in cells { restore(result[column]) == cell }
@@ -173,8 +192,10 @@ fn guard_row(
     invariant texts.size == column
       and every done in 0..column { restore(texts[done]) == cells[done] }
 
-    safe = guard(cell, profile, columns.get(column) else :general, notation)
+    kind = columns.get(column) else :general
+    safe = guard(cell, profile, kind, notation)
     if safe.rescue is some(rescue) { cell_rescues.push(CellRescue { row, column, rescue }) }
+    if safe.is_misfit { misfits.push(Misfit { row, column, kind }) }
     texts.push(safe.text)
   }
 

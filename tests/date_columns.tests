@@ -8,12 +8,13 @@ const american = Profile.united_states()
 fn expect_left_alone(cell: Str, profile: Profile = american) {
   safe = guard(cell, profile, :date)
   expect safe.text == cell and safe.rescue is none and restore(safe.text) == cell
+  expect not safe.is_misfit
 }
 
 fn expect_guarded_as_text(cell: Str, profile: Profile = american) {
   safe = guard(cell, profile, :date)
   expect safe.text == "'{cell}" and restore(safe.text) == cell
-  expect safe.rescue == guard(cell, profile, :text).rescue
+  expect safe.rescue == guard(cell, profile, :text).rescue and safe.is_misfit
 }
 
 test "a date column leaves a full date alone" {
@@ -61,7 +62,7 @@ test "a date column guards anything else that wouldn't stay text" {
     == "would be read as the date 4 March 2027, and it would no longer be text"
 }
 
-test "a date column doesn't guard what stays text anyway" {
+test "what stays text anyway is a misfit with no guard" {
   (cell, profile) = each(
     ("2027-02-30", american),
     ("1899-12-31", american),
@@ -71,6 +72,7 @@ test "a date column doesn't guard what stays text anyway" {
   )
   safe = guard(cell, profile, :date)
   expect safe.text == cell and safe.rescue is none and restore(safe.text) == cell
+  expect safe.is_misfit
 }
 
 const times_of_day: List<Text> = [

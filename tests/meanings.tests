@@ -14,6 +14,7 @@ fn reason(cell: Str, profile: Profile, column: Column, notation: Notation) -> Te
   safe = guard(cell, profile, column, notation)
   expect safe.text == if safe.rescue is none { "{cell}" } else { "'{cell}" }
   expect restore(safe.text) == cell
+  if safe.rescue is not none { expect safe.is_misfit }
   safe.rescue.map(rescue => "{rescue}")
 }
 
@@ -87,6 +88,7 @@ test "an amount with no guard is text or the one that was written, whoever reads
       cell = whole.replace("_", group) + decimals.replace(".", decimal_mark.symbol)
       safe = guard(cell, profile, :numeric, Notation { decimal_mark, group_mark })
       is_read_right = predict(cell, profile) is :number(number) and number.value == value
+      expect safe.is_misfit != is_read_right
       expect if is_read_right { safe.text == cell } else { predict(safe.text, profile) is :text(_) }
     }
   }
@@ -108,6 +110,7 @@ test "a date with no guard is text or the one that was written, whoever reads it
         and date.year == 2027
         and date.month == month
         and date.day == day
+      expect safe.is_misfit != is_read_right
       expect if is_read_right { safe.text == cell } else { predict(safe.text, profile) is :text(_) }
     }
   }

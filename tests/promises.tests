@@ -136,6 +136,8 @@ fn expect_promises(cell: Str, profile: Profile) {
   for column in Column.all {
     safe = guard(cell, profile, column)
     expect restore(safe.text) == cell
+    expect safe.is_misfit
+      == (column is :numeric | :date and cell != "" and predict(safe.text, profile) is :text(_))
     if safe.rescue is some(rescue) {
       inside = if needs_closing(cell, profile) { "{cell}`" } else { "{cell}" }
       expect safe.text == "'{inside}"
