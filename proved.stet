@@ -168,8 +168,9 @@ pub proof fn restoring_undoes_guarding_rows(
   profile: Profile,
   columns: [Column],
   notation: Notation,
+  header_rows: Size,
 ) {
-  claim restore_rows(guard_rows(rows, profile, columns, notation).rows) == rows
+  claim restore_rows(guard_rows(rows, profile, columns, notation, header_rows).rows) == rows
 }
 
 pub proof fn harmless_text_is_left_alone(

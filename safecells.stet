@@ -74,6 +74,17 @@ pub CellRescue is Shown {
   fn text(self) -> Text { "row {@row + 1}, column {@column + 1} {@rescue}" }
 }
 
+// What the claims mean by a cell's kind of column.
+spec fn kind_at(row: Int, column: Int, columns: [Column], header_rows: Int) -> Column {
+  if row < header_rows {
+    :text
+  } else if 0 <= column < columns.size {
+    columns[column]
+  } else {
+    :general
+  }
+}
+
 // Whether it's the rescue that `guard` gives the cell in its column of these.
 spec fn CellRescue.explains(
   self,
@@ -81,10 +92,15 @@ spec fn CellRescue.explains(
   profile: Profile,
   columns: [Column],
   notation: Notation,
+  header_rows: Size,
 ) -> Bool {
   @column < cells.size
-    and guard(cells[@column], profile, columns.get(@column) else :general, notation).rescue
-      == @rescue
+    and guard(
+      cells[@column],
+      profile,
+      kind_at(@row, @column, columns, header_rows),
+      notation,
+    ).rescue == @rescue
 }
 
 // The order is strict, so no two of them are for the same cell.
@@ -106,18 +122,20 @@ pub Misfit is Shown {
 }
 
 // Guards each cell as its column requires. Rows may differ in length, and a cell that's past the
-// end of `columns` is in a general one.
+// end of `columns` is in a general one. The cells of the first `header_rows` rows are all treated
+// as in a text column.
 pub fn guard_rows(
   rows: [List<Text>],
   profile: Profile,
   columns: [Column] = [],
   notation: Notation = Notation {},
+  header_rows: Size = 0,
 ) -> SafeRows {
   claim result.rows.size == rows.size
   claim every row, cells in rows {
     result.rows[row].size == cells.size and every column, cell in cells {
       result.rows[row][column]
-        == guard(cell, profile, columns.get(column) else :general, notation).text
+        == guard(cell, profile, kind_at(row, column, columns, header_rows), notation).text
     }
   }
 
@@ -127,7 +145,8 @@ pub fn guard_rows(
 
   // Each guarded cell has its own rescue, and there are no others.
   claim every found in result.rescues {
-    found.row < rows.size and found.explains(rows[found.row], profile, columns, notation)
+    found.row < rows.size
+      and found.explains(rows[found.row], profile, columns, notation, header_rows)
   }
 
   claim every row, cells in rows {
@@ -143,11 +162,20 @@ pub fn guard_rows(
   var safe_rows = List<List<Text>>(), cell_rescues = List<CellRescue>(), misfits = List<Misfit>()
   for row, cells in rows {
     invariant every found in cell_rescues {
-      found.row < row and found.explains(rows[found.row], profile, columns, notation)
+      found.row < row and found.explains(rows[found.row], profile, columns, notation, header_rows)
     }
 
     safe_rows.push(
-      guard_row(cells, row, profile, columns, notation, edit cell_rescues, edit misfits)
+      guard_row(
+        cells,
+        row,
+        profile,
+        columns,
+        notation,
+        header_rows,
+        edit cell_rescues,
+        edit misfits,
+      )
     )
   }
 
@@ -160,20 +188,23 @@ fn guard_row(
   profile: Profile,
   columns: [Column],
   notation: Notation,
+  header_rows: Size,
   edit cell_rescues: List<CellRescue>,
   edit misfits: List<Misfit>,
 ) -> List<Text> {
   claim result.size == cells.size
   claim every column, cell in cells { restore(result[column]) == cell }
   claim every column, cell in cells {
-    result[column] == guard(cell, profile, columns.get(column) else :general, notation).text
+    result[column]
+      == guard(cell, profile, kind_at(row, column, columns, header_rows), notation).text
   }
 
   spec earlier = old cell_rescues
 
   claim earlier.is_prefix_of(cell_rescues)
   claim every at in earlier.size..cell_rescues.size {
-    cell_rescues[at].row == row and cell_rescues[at].explains(cells, profile, columns, notation)
+    cell_rescues[at].row == row
+      and cell_rescues[at].explains(cells, profile, columns, notation, header_rows)
   }
 
   claim every column, cell in cells {
@@ -192,7 +223,7 @@ fn guard_row(
     invariant texts.size == column
       and every done in 0..column { restore(texts[done]) == cells[done] }
 
-    kind = columns.get(column) else :general
+    kind: Column = if row < header_rows { :text } else { columns.get(column) else :general }
     safe = guard(cell, profile, kind, notation)
     if safe.rescue is some(rescue) { cell_rescues.push(CellRescue { row, column, rescue }) }
     if safe.is_misfit { misfits.push(Misfit { row, column, kind }) }

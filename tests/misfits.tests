@@ -57,6 +57,32 @@ test "a table lists its misfits apart from its rescues" {
     == ["row 1, column 1 would arrive as text in a date column"] + misfits_below_the_header
 }
 
+test "a header's cells stay text, and aren't misfits" {
+  safe = guard_rows(orders, german, order_columns, american_notation, header_rows: 1)
+  expect safe.rows == [
+    ["Datum", "'2027", "PLZ"],
+    ["2027-01-08", "-42", "'01067"],
+    ["'03/04/2027", "1234.56", "n/a"],
+    ["", "'-12.50"],
+  ]
+  expect safe.rescues.map(found => (found.row, found.column, found.rescue.harm))
+    == [(0, 1, :converted), (1, 2, :zeros_dropped), (2, 0, :not_as_meant), (3, 1, :executed)]
+  expect safe.misfits.map(misfit => "{misfit}") == misfits_below_the_header
+  expect restore_rows(safe.rows) == orders
+}
+
+test "there may be more header rows than rows" {
+  safe = guard_rows(orders, german, order_columns, american_notation, header_rows: 9)
+  expect safe.misfits == [] and restore_rows(safe.rows) == orders
+  expect safe.rescues.map(found => orders[found.row][found.column])
+    == ["2027", "2027-01-08", "-42", "01067", "03/04/2027", "-12.50"]
+  expect safe == guard_rows(orders, german, [:text, :text, :text])
+}
+
+test "a header is text even where no column was declared" {
+  expect guard_rows([["2027"], ["2027"]], american, header_rows: 1).rows == [["'2027"], ["2027"]]
+}
+
 const samples: List<Text> = ["", "a", "7", "-1.234", "1234.56", "=1", "2027-01-08", "03/04/2027"]
 
 test "a table has each of its cells' misfits once, in order" (
@@ -64,16 +90,17 @@ test "a table has each of its cells' misfits once, in order" (
   columns: List<Column>,
   notation: Notation,
 ) {
+  header_rows = each(0..3)
   rows = picks.map(row => row.map(pick => samples[Int(pick) % samples.size]))
 
   var misfits = List<Misfit>()
   for row, cells in rows {
     for column, kind in columns.first_items(cells.size) {
-      if guard(cells[column], german, kind, notation).is_misfit {
+      if row >= header_rows and guard(cells[column], german, kind, notation).is_misfit {
         misfits.push(Misfit { row, column, kind })
       }
     }
   }
 
-  expect guard_rows(rows, german, columns, notation).misfits == misfits
+  expect guard_rows(rows, german, columns, notation, header_rows).misfits == misfits
 }
