@@ -2,6 +2,7 @@
 
 import unicode
 import ./importer/characters { is_unseen, skip_invisible }
+import ./importer/numbers { read_number }
 import ./importer/numerals { parse_numeral }
 import ./importer/reading { is_written_in_full }
 import ./importer/spelling {
@@ -247,6 +248,12 @@ pub proof fn an_unguarded_number_has_room_for_its_digits(
             and whole is not ['0', _, ..]
         }
     }
+  }
+
+  prove if guard(cell, profile, column, notation).text == cell
+      and predict(cell, profile) is :number(_) {
+    read_number(cell.trim_prefix("\u{feff}").trim(), profile) is some(number)
+      and if number.harm is some(harm) { column is :numeric and harm.keeps_number }
   }
 
   padding_keeps_the_number(cell, profile)
