@@ -356,6 +356,90 @@ pub proof fn only_a_date_column_lets_a_date_through(
   }
 }
 
+pub proof fn a_full_date_that_is_read_as_meant_is_left_alone(
+  cell: Str,
+  profile: Profile,
+  notation: Notation,
+) {
+  spec safe = guard(cell, profile, :date, notation)
+  spec as_text = guard(cell, profile, :text)
+
+  claim if predict(cell, profile) is :date(_) | :date_time(_, _)
+      and is_written_in_full(cell, profile) {
+    (safe.text == cell) == is_read_as_meant(cell, profile, notation)
+  } else {
+    safe.text == as_text.text and safe.rescue == as_text.rescue
+  }
+}
+
+// This holds even if `is_written_in_full` is wrong. Otherwise a date would depend on the year that
+// the file is opened in, or its time would carry it into another day.
+pub proof fn an_unguarded_date_keeps_its_year_and_its_day(
+  cell: Str,
+  profile: Profile,
+  column: Column,
+  notation: Notation,
+) {
+  claim if guard(cell, profile, column, notation).text == cell {
+    match predict(cell, profile) {
+      :date(date) => date.year is not none
+      :date_time(date, time) => date.year is not none and time.hours < 24
+      else => true
+    }
+  }
+}
+
+pub proof fn a_notation_only_guards_a_value_that_would_be_misread(
+  cell: Str,
+  profile: Profile,
+  column: Column,
+  notation: Notation,
+) {
+  spec safe = guard(cell, profile, column, notation)
+  spec otherwise = guard(cell, profile, column)
+
+  claim if column is :numeric | :date
+      and otherwise.text == cell
+      and predict(cell, profile) is :number(_) | :date(_) | :date_time(_, _)
+      and not is_read_as_meant(cell, profile, notation) {
+    safe.rescue?.harm == :not_as_meant
+  } else {
+    safe == otherwise
+  }
+}
+
+pub proof fn a_misfit_is_text_where_a_value_belongs(
+  cell: Str,
+  profile: Profile,
+  column: Column,
+  notation: Notation,
+) {
+  spec safe = guard(cell, profile, column, notation)
+
+  claim safe.is_misfit
+    == (column is :numeric | :date and cell != "" and predict(safe.text, profile) is :text(_))
+
+  a_guarded_cell_keeps_every_character(cell, profile, column, notation)
+}
+
+pub proof fn a_value_is_empty_or_arrives_as_meant_or_is_a_misfit(
+  cell: Str,
+  profile: Profile,
+  column: Column,
+  notation: Notation,
+) {
+  require column is :numeric | :date
+
+  spec safe = guard(cell, profile, column, notation)
+  spec arrives_as_meant = safe.text == cell
+    and is_read_as_meant(cell, profile, notation)
+    and (predict(cell, profile) is :number(_)) == (column is :numeric)
+
+  claim (cell == "", arrives_as_meant, safe.is_misfit) is (true, false, false)
+    | (false, true, false)
+    | (false, false, true)
+}
+
 // A minus and some digits, and then perhaps a decimal mark and any number of digits.
 spec fn is_plain_negative(cell: Str, whole_digits: Int, profile: Profile) -> Bool {
   1 <= whole_digits < cell.size and cell[0] == '-' and every at in 1..cell.size {

@@ -56,6 +56,8 @@ const with_month_name: List<List<Role>> = day_first + month_first + year_first
 data MonthWord { word: Str, month: time.Month }
 
 pub fn read_date(text: Str, profile: Profile) -> WrittenDate? {
+  claim if result is some(written) and written.is_full { written.date.year is not none }
+
   (_, rest) = unicode.split_prefix_where(text, char => char.is_digit() or is_date_punctuation(char))
   if rest.is_empty() { return read_fields(text, none, profile) }
 
@@ -156,6 +158,8 @@ fn first_fit(fields: [Field], layouts: [List<Role>], profile: Profile) -> Date? 
 }
 
 fn fit(fields: [Field], layout: [Role], profile: Profile) -> Date? {
+  claim if result is some(date) and fields.any(field => field is :long(_)) { date.year is not none }
+
   if fields.size != layout.size { return none }
   var year: Int? = none, month = 1, day = 1
   for index, field in fields {

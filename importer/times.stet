@@ -23,6 +23,8 @@ pub Time is Shown {
 pub data WrittenTime { time: Time, is_time_of_day: Bool }
 
 pub fn read_time(text: Str) -> WrittenTime? {
+  claim if result is some(written) and written.is_time_of_day { written.time.hours < 24 }
+
   (clock, half_day) = cut_half_day(text)
   (whole, decimals) = clock.cut_in(decimal_marks)
   if decimals is some(part) and not has_only_digits(part) { return none }
