@@ -121,6 +121,28 @@ pub Misfit is Shown {
   }
 }
 
+// Whether `guard` finds the cell a misfit, in the kind of column that this names.
+spec fn Misfit.is_among(
+  self,
+  cells: [Text],
+  profile: Profile,
+  columns: [Column],
+  notation: Notation,
+  header_rows: Size,
+) -> Bool {
+  @column < cells.size
+    and @kind == kind_at(@row, @column, columns, header_rows)
+    and guard(cells[@column], profile, @kind, notation).is_misfit
+}
+
+spec fn misfits_in_reading_order(misfits: [Misfit]) -> Bool {
+  every at, later in misfits {
+    every earlier in misfits[..at] {
+      earlier.row < later.row or (earlier.row == later.row and earlier.column < later.column)
+    }
+  }
+}
+
 // Guards each cell as its column requires. Rows may differ in length, and a cell that's past the
 // end of `columns` is in a general one. The cells of the first `header_rows` rows are all treated
 // as in a text column.
@@ -159,10 +181,31 @@ pub fn guard_rows(
 
   claim in_reading_order(result.rescues)
 
+  // The same goes for the misfits.
+  claim every misfit in result.misfits {
+    header_rows <= misfit.row < rows.size
+      and misfit.is_among(rows[misfit.row], profile, columns, notation, header_rows)
+  }
+
+  claim every row, cells in rows {
+    every column, cell in cells {
+      if guard(cell, profile, kind_at(row, column, columns, header_rows), notation).is_misfit {
+        any misfit in result.misfits { misfit.row == row and misfit.column == column }
+      }
+    }
+  }
+
+  claim misfits_in_reading_order(result.misfits)
+
   var safe_rows = List<List<Text>>(), cell_rescues = List<CellRescue>(), misfits = List<Misfit>()
   for row, cells in rows {
     invariant every found in cell_rescues {
       found.row < row and found.explains(rows[found.row], profile, columns, notation, header_rows)
+    }
+
+    invariant every misfit in misfits {
+      header_rows <= misfit.row < row
+        and misfit.is_among(rows[misfit.row], profile, columns, notation, header_rows)
     }
 
     safe_rows.push(
@@ -215,6 +258,26 @@ fn guard_row(
 
   claim if in_reading_order(earlier) and earlier.all(found => found.row < row) {
     in_reading_order(cell_rescues)
+  }
+
+  spec earlier_misfits = old misfits
+
+  claim earlier_misfits.is_prefix_of(misfits)
+  claim every at in earlier_misfits.size..misfits.size {
+    misfits[at].row == row
+      and row >= header_rows
+      and misfits[at].is_among(cells, profile, columns, notation, header_rows)
+  }
+
+  claim every column, cell in cells {
+    if guard(cell, profile, kind_at(row, column, columns, header_rows), notation).is_misfit {
+      any misfit in misfits { misfit.row == row and misfit.column == column }
+    }
+  }
+
+  claim if misfits_in_reading_order(earlier_misfits)
+      and earlier_misfits.all(misfit => misfit.row < row) {
+    misfits_in_reading_order(misfits)
   }
 
   var texts = List<Text>()
