@@ -22,12 +22,35 @@ fn main() {
 }
 ```
 
+This table has a header and a date column. It's written the American way, for a German spreadsheet:
+
+```stet
+import local/safecells { Column, Notation, Profile, guard_rows }
+
+const columns: List<Column> = [:date, :numeric]
+
+const orders: List<List<Text>> = [
+  ["Datum", "2027"],          // 2027 is guarded, and stays out of the sum.
+  ["2027-01-08", "-42"],      // These arrive as they were meant.
+  ["03/04/2027", "1234.56"],  // The date would become 3 April, so it's guarded.
+]
+
+fn main() {
+  mine = Notation { date_order: :month_day_year, decimal_mark: :point }
+  safe = guard_rows(orders, Profile.germany(), columns, mine, header_rows: 1)
+
+  // row 3, column 1 would arrive as text in a date column
+  // row 3, column 2 would arrive as text in a numeric column
+  for misfit in safe.misfits { Console.print("{misfit}") }
+}
+```
+
 demo/main.stet exports a whole table as CSV, and reads it back.
 
 | Call | What it returns |
 |-|-|
-| `guard(cell, profile, column = :general)` | The safe `text`, and a `rescue` if it was guarded. A rescue has the `reading` that was avoided and its `harm`. |
-| `guard_rows(rows, profile, columns = [])` | The safe `rows`, and the `rescues` with their positions. |
+| `guard(cell, profile, column = :general, notation = Notation {})` | The safe `text`, whether it `is_misfit`, and a `rescue` if it was guarded. A rescue has the `reading` that was avoided and its `harm`. |
+| `guard_rows(rows, profile, columns = [], notation = Notation {}, header_rows = 0)` | The safe `rows`, and the `rescues` and `misfits` with their positions. |
 | `restore(text)`, `restore_rows(rows)` | The originals. They need no profile. |
 | `predict(cell, profile)` | What the cell would become with no guard: text, a formula, a number, a fraction, a date, a time, a truth value or an error value. |
 
@@ -35,15 +58,29 @@ demo/main.stet exports a whole table as CSV, and reads it back.
 A rescue says "a long number" in place of one that would be printed with twelve or more digits in all, such as a card number. Shorter numbers, dates and times still appear. The `reading` inside a rescue keeps its value, and prints it as any prediction does, so log the rescue and not its reading.
 
 ## Columns
-Formulas, dates and the like are guarded everywhere. The kind of column decides about numbers.
+Formulas, times and the like are guarded everywhere. The kind of column decides about numbers and dates.
 
 | Column | A number is left alone | `-42` | `-1.50`, `007`, `-$5` | `4111111111111111` |
 |-|-|-|-|-|
-| `:text` | never | guarded | guarded | guarded |
+| `:text`, `:date` | never | guarded | guarded | guarded |
 | `:general` | if it's shown as it was written | left alone | guarded | guarded |
 | `:numeric` | if it keeps its value, apart from rounding the decimal places that the importer has no room for | left alone | left alone | guarded |
 
 In a numeric column, rounding calls for a guard only if a digit other than 0 that's beyond the precision stands before the decimal mark both as written and in the value, after any exponent or percent sign. So `-12345678901234567e-10` is left alone. So is `-1.2345678901234567E+16`, which arrives as -12345678901234600: it's how programs print large measurements, and they belong in sums.
+
+Only a `:date` column leaves a date alone, and only a full one, with its day, its month and a four-digit year all written. It may have a time, if that's written with an hour under 24, and any minutes and seconds under 60. Its format may be lost, and so may parts of a second. Any other cell there, such as `3/4/27` or `2027-01-08 24:00`, gets the text and the rescue that it would in a text column.
+
+The cells of a table's first `header_rows` rows are treated as in a text column. Positions count those rows too.
+
+## How your values are written
+A `Notation` gives your own `date_order`, `decimal_mark` and `group_mark`, and each that you leave out is the profile's. A cell's meaning is what would be predicted with yours in place of the profile's, so a group mark of `:opposite` is the opposite of your decimal mark.
+
+In a numeric or date column, a number or a date that would otherwise be left alone is guarded unless its meaning has the same value. That goes for a negative number too. If your decimal mark is a point, then under Germany's profile `-1.234` "would be read as the number -1234, and that isn't what was meant". General and text columns take no notice of a notation, and no value is ever rewritten.
+
+## Misfits
+A misfit is a cell in a numeric or date column that isn't empty and will arrive as text, whether it's guarded or not. It drops out of sums, and doesn't sort as a date. Its words never quote the cell.
+
+**To avoid misfits, write dates as `2027-01-08`, and amounts with the importer's decimal mark.**
 
 ## Profiles
 Start from `Profile.united_states()`, `united_kingdom()`, `germany()` or `france()`, and change what differs, as in `Profile { ..Profile.france(), trims_spaces: false }`. Or give just the two habits that have no default: `Profile { date_order: :year_month_day, decimal_mark: :point }`. importer/profile.stet describes the others, such as the precision, the currency symbols and the months' names.
@@ -58,7 +95,7 @@ An importer that shows the apostrophe and trims text would still take the space 
 - An importer that hides the apostrophe is taken to keep the rest, so `'007 ` gets no closing backtick there. One that trims first would lose the space.
 - Nothing is guarded inside a cell, so `a;=1+1` is left alone.
 - Full-width digits such as `００７`, and dates such as `2027年1月8日`, are taken for text and get no guard.
-- Dates are guarded in every kind of column, even `2027-01-08`.
+- Outside a date column, even `2027-01-08` is guarded. A date with a time zone, such as `2027-01-08T09:30:00Z`, is taken for text, and so is one before the profile's `earliest_year`.
 
 ## What's left to you
 - Guard first, and then quote with a CSV writer that adds no marks of its own. Use the importer's separator, since one that splits a cell in two finds a second half with no guard.
@@ -66,41 +103,51 @@ An importer that shows the apostrophe and trims text would still take the space 
 - A spreadsheet's limits on the size of a cell or a sheet aren't modeled, as no guard can lift them.
 
 ## What's proved
-These hold for every cell and profile. The claims are in proved.stet and safecells.stet. "Read as" means by `predict`, the package's model of an importer, so a sentence with those words is only as good as the model.
+These hold for every cell, profile and notation. The claims are in proved.stet and safecells.stet. "Read as" means by `predict`, the package's model of an importer, so a sentence with those words is only as good as the model. The same goes for what a cell means, and what it arrives as.
 
 **Formulas**
-- No safe text is read as a formula, a date or a time. In a text column, all of it is read as text.
+- No safe text is read as a formula or as a time with no date, nor as a date outside a date column. In a text column, all of it is read as text.
 - Whatever the model says, no safe text starts with `=` or the full-width `＝`, even behind invisible characters. Those are Unicode's white space, controls and default-ignorable characters, such as a byte-order mark.
-- If signs start formulas, the same goes for `@`, `＠`, `＋` and `－` with more after them, and in a text column for `+` and `-`. In other columns, a text that starts with one of those two is one run of digits and marks, perhaps with an exponent. Around it there are only signs, brackets, `%`, spaces, controls and characters of the profile's currency symbols. The proof lets any character outside ASCII pass for a mark or a space.
+- If signs start formulas, the same goes for `@`, `＠`, `＋` and `－` with more after them, and in a text or date column for `+` and `-`. In other columns, a text that starts with one of those two is one run of digits and marks, perhaps with an exponent. Around it there are only signs, brackets, `%`, spaces, controls and characters of the profile's currency symbols. The proof lets any character outside ASCII pass for a mark or a space.
 
 **Guards**
 - A guard is one apostrophe in front, and a closing backtick only in the cases above.
 - A guarded cell is read as text with all its characters. If the importer hides the apostrophe, the model simply assumes that it keeps the rest. If it shows it and trims text, a guarded cell has no white space at either end, whatever the model says.
 - Restoring gives back every cell and table exactly, including cells that already looked guarded.
-- A numeric column leaves alone a minus followed by digits, with or without decimals, if the digits before the decimal mark are within the profile's precision (and at most 307). The exception is one with over 307 decimals that the model finds too small to hold.
+- A numeric column leaves alone a minus followed by digits, with or without decimals, if the digits before the decimal mark are within the profile's precision (and at most 307). The exceptions are one with over 307 decimals that the model finds too small to hold, and one that wouldn't be read as it was meant.
 - A cell that would be read as text is left alone if it would arrive whole and doesn't start with an apostrophe.
 
 **Cells with no guard**
-- Each is read as text with all its characters, as a truth value or as a number.
+- Each is read as text with all its characters, as a truth value, as a number or as a date.
+- A date is in a date column, and the model found it full. Its predicted value has a year, and any time is under 24 hours.
 - A truth value is in a general column, and is written as the first of the profile's words for it, in capitals.
 - A number in a general column is only digits, a decimal mark and a minus. It's written exactly as its predicted value, and fits the shown width. It has no leading zero, and all its significant digits fit the precision.
 - In a number in a numeric column, the significant digits that stand before the decimal mark both as written and after any exponent or percent sign fit the precision. The proof takes any `%` for a percent sign, even one inside a currency symbol. The model found the number neither too large nor too small to hold, and found no stray group mark.
 - Whatever the model says, a cell that's all digits is guarded if it has more significant digits than the precision, or a leading zero outside a numeric column.
 
+**Meanings and misfits**
+- Each cell of a numeric or date column is empty, or arrives as the number or date that was meant, or is a misfit. Exactly one of those is true.
+- A cell is a misfit exactly when it's in such a column, isn't empty, and its safe text is read as text.
+- In a date column, a date that the model finds full is left alone exactly when it would be read as it was meant. Any other cell gets the text and the rescue that it would in a text column. Which dates are full is only tested.
+- A notation changes nothing but this: in a numeric or date column, it guards a number or a date that would otherwise be left alone, and wouldn't be read as it was meant.
+- `guard_rows` lists each cell that `guard` finds a misfit exactly once, with its position and its kind of column, in reading order. There are no others, and none is in a header.
+
 **Rescues**
 - `guard` gives a rescue exactly when it changes the cell. The rescue holds the prediction, and a harm that fits that kind of reading.
 - The words of a number's rescue have fewer than twelve digits in all. That a table's rescue adds nothing to them but its position is only tested.
-- `guard_rows` gives each cell the text that `guard` would. Each guarded cell has exactly one rescue, which has its position and the reason that `guard` would give. There are no others, and they're in reading order.
+- `guard_rows` gives each cell the text that `guard` would, in a text column if it's in a header. Each guarded cell has exactly one rescue, which has its position and the reason that `guard` would give. There are no others, and they're in reading order.
 
 No input makes the package panic, and `guard` always ends.
 
 ## What's only tested
 - Which cells are numbers, dates, times and so on, apart from the plain numbers above. The rules follow how spreadsheets are commonly known to behave. **They haven't been compared with a running spreadsheet,** so try your profile on yours.
 - A number's predicted value, with its sign, exponent, percent sign, rounding and overflow. tests/amounts.tests compares that, and whether it's guarded, with exact arithmetic.
+- Which dates are full. tests/date_columns.tests writes drawn dates in each order, with and without each part, and with times on both sides of each limit.
+- That a cell's meaning is the value that you wrote out. tests/meanings.tests writes dates and amounts in every notation, for every importer's order and marks.
 - Which group marks are stray, which of its harms a number's rescue names, and the values of dates and times.
 - That other negative numbers, such as `-1,234.50`, `-12345678901234567e-10` and `(5)`, are left alone in a numeric column.
-- That a numeric column leaves a grouped amount alone whenever it would without the marks, unless one is stray. tests/groups.tests tries every split into up to five short groups, with and without Indian grouping.
+- That a numeric column leaves a grouped amount alone whenever it would without the marks, unless one is stray or a notation gives it another meaning. tests/groups.tests tries every split into up to five short groups, with and without Indian grouping.
 - That a profile's own months, words and currency symbols are recognized. tests/profiles.tests tries nine languages.
-- The words of each explanation.
+- The words of each explanation and misfit.
 
 tests/promises.tests also judges cells that are built from troublesome pieces, without the model's help, under the four regions' profiles and with their habits turned off.
