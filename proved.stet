@@ -418,8 +418,6 @@ pub proof fn a_misfit_is_text_where_a_value_belongs(
 
   claim safe.is_misfit
     == (column is :numeric | :date and cell != "" and predict(safe.text, profile) is :text(_))
-
-  a_guarded_cell_keeps_every_character(cell, profile, column, notation)
 }
 
 pub proof fn a_value_is_empty_or_arrives_as_meant_or_is_a_misfit(
