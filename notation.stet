@@ -11,7 +11,7 @@ pub data Notation {
 }
 
 // Whether the cell means the number or date that the profile's importer found in it.
-pub fn Notation.means(self, cell: Str, reading: Reading, profile: Profile) -> Bool {
+internal fn Notation.means(self, cell: Str, reading: Reading, profile: Profile) -> Bool {
   date_order = @date_order else profile.date_order
   decimal_mark = @decimal_mark else profile.decimal_mark
   group_mark = @group_mark else profile.group_mark
