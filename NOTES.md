@@ -1,6 +1,6 @@
 # Notes
 ## Open questions
-None.
+- **Should a missing value go out with no guard even if it would suffer?** The ticket on missing values says that a mark may be any text, and gets no guard. But `=NA()` would run (rule 1), `'-` would be restored as `-` (rule 3), `#N/A`, `FALSE` and a mark with white space around it wouldn't arrive as the text that was written (rule 6), and nor would `0` in a date column (rules 6 and 11). Those rules win, so such a mark keeps the guard and the rescue that it would get if it weren't listed. It's still no misfit.
 
 ## Rules that must always hold
 1. Nothing that I export runs as a formula under my profile. Under any profile, none of it starts with = or ＝, even behind invisible characters.
@@ -12,11 +12,13 @@ None.
 7. I'm told the reason for every guard.
 8. No rescue's words show a predicted number of twelve or more digits.
 9. An amount that's grouped as my profile says is left alone in a numeric column whenever the same amount without its group marks would be, unless a mark is stray, or the importer wouldn't read it as I meant it.
-10. Below the headers, each cell of my numeric and date columns is empty, or arrives as the number or date that I meant, or is reported as a misfit. Exactly one of those is true.
+10. Below the headers, each cell of my numeric and date columns is empty, or arrives as the number or date that I meant, or is reported as a misfit. Exactly one of those is true. A missing value counts as empty, and as nothing else.
 11. A full date in my date column is left alone if the importer would read it as I meant it. A cell there that isn't a full date fares as in a text column.
 12. How my values are written changes nothing in a general or text column, nor the reason for a guard that a cell would get anyway.
 13. A header's cells fare as in a text column, and are never misfits.
 14. A misfit's words never quote its cell, and being a misfit is no reason for a guard.
+15. A missing value is never reported as a misfit. It's a cell of a numeric or date column that's one of my marks, character for character.
+16. Listing my marks changes nothing for a cell that isn't one of them.
 
 ## Other rules
 - Invisible characters in front of a formula don't make it safe, in any number or order. They are Unicode's white space, control characters and default-ignorable ones, such as a byte-order mark or a zero-width space. A lone +, - or @ is text, and so is a lone ＋, － or ＠.
@@ -32,6 +34,7 @@ None.
 - A word that fits several months is the first of them that makes a date. Turkish's i, İ, ı and I all match each other, under every profile.
 - A byte-order mark at the start of a cell counts as white space that every importer trims.
 - White space around a full date is part of its format, as it is around an amount. An hour with AM or PM and no minutes, as in 2027-01-08 9 PM, is a time that a full date may have.
-- Only a cell with no characters is empty, so one of white space alone is a misfit in a numeric or date column.
+- Only a cell with no characters is empty, so one of white space alone is a misfit in a numeric or date column, unless it's a mark for a missing value.
+- A missing value goes out as it was written, with no rescue, unless that would break a rule above. So a mark such as -999 is left alone in a numeric column, and arrives as that number.
 - Every cell of a header row is treated as text, even one past the last column that I declared.
 - A cell that starts with an apostrophe is guarded under every profile, so that restoring needs no profile.
