@@ -8,6 +8,15 @@ pub data Notation {
   date_order: DateOrder? = none,
   decimal_mark: DecimalMark? = none,
   group_mark: GroupMark? = none,
+
+  // What stands for a missing value in a numeric or date column, such as NULL. A cell has to match
+  // one exactly.
+  missing_marks: List<Text> = [],
+}
+
+// Whether a cell of a numeric or date column is empty, or is a missing value.
+internal fn Notation.counts_as_empty(self, cell: Str) -> Bool {
+  cell.is_empty() or @missing_marks.has(cell)
 }
 
 // Whether the cell means the number or date that the profile's importer found in it.

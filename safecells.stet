@@ -32,7 +32,8 @@ pub type Harm = harm.Harm
 pub type Rescue = rescues.Rescue
 
 // The text to export. It has a rescue exactly when it was given a guard. A misfit is a cell of a
-// numeric or date column that isn't empty and will arrive as text, with or without a guard.
+// numeric or date column that will arrive as text, with or without a guard, and is neither empty
+// nor a missing value.
 pub data SafeCell { text: Text, rescue: Rescue?, is_misfit: Bool = false }
 
 // Returns what the importer would make of a cell that's exported as it is.
@@ -40,7 +41,8 @@ pub fn predict(cell: Str, profile: Profile) -> Reading { reading.read_cell(cell,
 
 // Returns the cell with a guard if it needs one, and otherwise unchanged. In a numeric or date
 // column, `notation` says what the cell means, and it's guarded if it would arrive as another
-// value.
+// value. A missing value is never a misfit, but it's still guarded if it would suffer, since a mark
+// such as =NA() would run like any other formula.
 pub fn guard(
   cell: Str,
   profile: Profile,
@@ -56,7 +58,9 @@ pub fn guard(
   rescue = rescues.rescue_for(cell, prediction, profile, column, notation)
   SafeCell {
     text: if rescue is none { cell } else { guards.put_on(cell, profile) },
-    is_misfit: column.holds_values() and not cell.is_empty() and (is_text or rescue is not none),
+    is_misfit: column.holds_values()
+      and (is_text or rescue is not none)
+      and not notation.counts_as_empty(cell),
     rescue,
   }
 }
