@@ -389,6 +389,11 @@ pub proof fn an_unguarded_date_keeps_its_year_and_its_day(
   }
 }
 
+// It's kept apart from `Notation.counts_as_empty`, to check it.
+spec fn is_missing(cell: Str, column: Column, notation: Notation) -> Bool {
+  column is :numeric | :date and any mark in notation.missing_marks { mark == cell }
+}
+
 pub proof fn a_notation_only_guards_a_value_that_would_be_misread(
   cell: Str,
   profile: Profile,
@@ -404,7 +409,9 @@ pub proof fn a_notation_only_guards_a_value_that_would_be_misread(
       and not is_read_as_meant(cell, profile, notation) {
     safe.rescue?.harm == :not_as_meant
   } else {
-    safe == otherwise
+    safe.text == otherwise.text
+      and safe.rescue == otherwise.rescue
+      and (safe.is_misfit == otherwise.is_misfit or is_missing(cell, column, notation))
   }
 }
 
@@ -417,7 +424,10 @@ pub proof fn a_misfit_is_text_where_a_value_belongs(
   spec safe = guard(cell, profile, column, notation)
 
   claim safe.is_misfit
-    == (column is :numeric | :date and cell != "" and predict(safe.text, profile) is :text(_))
+    == (column is :numeric | :date
+      and cell != ""
+      and not is_missing(cell, column, notation)
+      and predict(safe.text, profile) is :text(_))
 }
 
 pub proof fn a_value_is_empty_or_arrives_as_meant_or_is_a_misfit(
@@ -429,13 +439,55 @@ pub proof fn a_value_is_empty_or_arrives_as_meant_or_is_a_misfit(
   require column is :numeric | :date
 
   spec safe = guard(cell, profile, column, notation)
-  spec arrives_as_meant = safe.text == cell
+  spec missing = is_missing(cell, column, notation)
+  spec arrives_as_meant = not missing
+    and safe.text == cell
     and is_read_as_meant(cell, profile, notation)
     and (predict(cell, profile) is :number(_)) == (column is :numeric)
 
-  claim (cell == "", arrives_as_meant, safe.is_misfit) is (true, false, false)
+  claim (cell == "" or missing, arrives_as_meant, safe.is_misfit) is (true, false, false)
     | (false, true, false)
     | (false, false, true)
+}
+
+pub proof fn a_missing_value_is_never_a_misfit(
+  cell: Str,
+  profile: Profile,
+  column: Column,
+  notation: Notation,
+) {
+  claim if is_missing(cell, column, notation) {
+    not guard(cell, profile, column, notation).is_misfit
+  }
+}
+
+pub proof fn no_table_lists_a_missing_value_as_a_misfit(
+  rows: [List<Text>],
+  profile: Profile,
+  columns: [Column],
+  notation: Notation,
+  header_rows: Size,
+) {
+  claim every misfit in guard_rows(rows, profile, columns, notation, header_rows).misfits {
+    cell = rows[misfit.row][misfit.column]
+    if guard(cell, profile, misfit.kind, notation) returns _ {
+      every mark in notation.missing_marks { mark != cell }
+    }
+  }
+}
+
+// Even a missing value keeps its text and its rescue, so no mark can let a formula through.
+pub proof fn marks_change_nothing_but_whether_a_missing_value_is_a_misfit(
+  cell: Str,
+  profile: Profile,
+  column: Column,
+  notation: Notation,
+) {
+  spec safe = guard(cell, profile, column, notation)
+  spec unmarked = guard(cell, profile, column, Notation { ..notation, missing_marks: [] })
+
+  claim safe.text == unmarked.text and safe.rescue == unmarked.rescue
+  claim if not is_missing(cell, column, notation) { safe == unmarked }
 }
 
 // A minus and some digits, and then perhaps a decimal mark and any number of digits.
