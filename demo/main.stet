@@ -9,6 +9,7 @@ const ledger: List<List<Text>> = [
   ["00501", "SEPT2", "-12.50", "=1+1", "2027-01-08"],
   ["4111111111111111", "3-4", "1200", "'tis paid", "03/04/2027"],
   ["A-17", "12E3", "-0.75", "none", "soon"],
+  ["B-2", "bolts", "NULL", "not billed", "NULL"],
 ]
 
 fn main() {
@@ -16,7 +17,7 @@ fn main() {
     ledger,
     Profile.united_states(),
     [:text, :text, :numeric, :text, :date],
-    Notation { date_order: :day_month_year },
+    Notation { date_order: :day_month_year, missing_marks: ["NULL"] },
     header_rows: 1,
   )
 

@@ -9,6 +9,7 @@ test "the demo guards its ledger, explains why, and gets it back" {
     '00501,'SEPT2,-12.50,'=1+1,2027-01-08
     '4111111111111111,'3-4,1200,''tis paid,'03/04/2027
     A-17,'12E3,-0.75,none,soon
+    B-2,bolts,NULL,not billed,NULL
 
     row 2, column 1 would be read as the number 501, and its leading zeros would be lost
     row 2, column 2 would be read as the date 2 September, and it would no longer be text
