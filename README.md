@@ -78,9 +78,27 @@ A `Notation` gives your own `date_order`, `decimal_mark` and `group_mark`, and e
 In a numeric or date column, a number or a date that would otherwise be left alone is guarded unless its meaning has the same value. That goes for a negative number too. If your decimal mark is a point, then under Germany's profile `-1.234` "would be read as the number -1234, and that isn't what was meant". General and text columns take no notice of a notation, and no value is ever rewritten.
 
 ## Misfits
-A misfit is a cell in a numeric or date column that isn't empty and will arrive as text, whether it's guarded or not. It drops out of sums, and doesn't sort as a date. Its words never quote the cell.
+A misfit is a cell in a numeric or date column that isn't empty or a missing value, and will arrive as text, whether it's guarded or not. It drops out of sums, and doesn't sort as a date. Its words never quote the cell.
 
-**To avoid misfits, write dates as `2027-01-08`, and amounts with the importer's decimal mark.**
+**To avoid misfits, write dates as `2027-01-08`, and amounts with the importer's decimal mark, and list your marks for a missing value:**
+
+```stet
+import local/safecells { Notation, Profile, guard_rows }
+
+const orders: List<List<Text>> = [["NULL", "n/a"], ["2027-01-08", "12 USD"]]
+
+fn main() {
+  mine = Notation { missing_marks: ["NULL", "n/a"] }
+  safe = guard_rows(orders, Profile.united_states(), [:date, :numeric], mine)
+
+  // row 2, column 2 would arrive as text in a numeric column
+  for misfit in safe.misfits { Console.print("{misfit}") }
+}
+```
+
+In a numeric or date column, a cell that's one of your `missing_marks` is a missing value, and is never a misfit. The whole cell has to match, so `null` isn't `NULL`, and white space counts. There are no marks by default. General columns, text columns and headers take no notice of them.
+
+A missing value goes out as you wrote it, unless it would suffer. A mark such as `=NA()`, `--`, `#N/A`, `FALSE` or `'-`, or `0` in a date column, gets the guard and the rescue that it would if you hadn't listed it. A mark such as `-999` is left alone in a numeric column, so it arrives as a number and counts in sums.
 
 ## Profiles
 Start from `Profile.united_states()`, `united_kingdom()`, `germany()` or `france()`, and change what differs, as in `Profile { ..Profile.france(), trims_spaces: false }`. Or give just the two habits that have no default: `Profile { date_order: :year_month_day, decimal_mark: :point }`. importer/profile.stet describes the others, such as the precision, the currency symbols and the months' names.
@@ -126,10 +144,11 @@ These hold for every cell, profile and notation. The claims are in proved.stet a
 - Whatever the model says, a cell that's all digits is guarded if it has more significant digits than the precision, or a leading zero outside a numeric column.
 
 **Meanings and misfits**
-- Each cell of a numeric or date column is empty, or arrives as the number or date that was meant, or is a misfit. Exactly one of those is true.
-- A cell is a misfit exactly when it's in such a column, isn't empty, and its safe text is read as text.
+- Each cell of a numeric or date column is empty, or arrives as the number or date that was meant, or is a misfit. Exactly one of those is true, if a missing value counts only as empty.
+- A cell is a misfit exactly when it's in such a column, is neither empty nor a missing value, and its safe text is read as text.
 - In a date column, a date that the model finds full is left alone exactly when it would be read as it was meant. Any other cell gets the text and the rescue that it would in a text column. Which dates are full is only tested.
-- A notation changes nothing but this: in a numeric or date column, it guards a number or a date that would otherwise be left alone, and wouldn't be read as it was meant.
+- Apart from its marks for a missing value, a notation changes nothing but this: in a numeric or date column, it guards a number or a date that would otherwise be left alone, and wouldn't be read as it was meant.
+- A missing value is never a misfit, by itself or in a table. Listing marks changes nothing for any other cell, and changes no cell's text or rescue.
 - `guard_rows` lists each cell that `guard` finds a misfit exactly once, with its position and its kind of column, in reading order. There are no others, and none is in a header.
 
 **Rescues**
