@@ -121,18 +121,22 @@ An importer that shows the apostrophe and trims text would still take the space 
 - A spreadsheet's limits on the size of a cell or a sheet aren't modeled, as no guard can lift them.
 
 ## What's proved
-These hold for every cell, profile and notation. The claims are in proved.stet and safecells.stet. "Read as" means by `predict`, the package's model of an importer, so a sentence with those words is only as good as the model. The same goes for what a cell means, and what it arrives as.
+These hold for every cell, profile and notation. The claims are in proved.stet, safecells.stet and rescue.stet.
+
+"The model" is `predict`, the package's picture of an importer. Where a sentence says how a cell is read, what it means or what it arrives as, it's only as good as the model, which is mostly just tested. A "safe text" is what `guard` gives you to export, with or without a guard.
 
 **Formulas**
 - No safe text is read as a formula or as a time with no date, nor as a date outside a date column. In a text column, all of it is read as text.
 - Whatever the model says, no safe text starts with `=` or the full-width `＝`, even behind invisible characters. Those are Unicode's white space, controls and default-ignorable characters, such as a byte-order mark.
-- If signs start formulas, the same goes for `@`, `＠`, `＋` and `－` with more after them, and in a text or date column for `+` and `-`. In other columns, a text that starts with one of those two is one run of digits and marks, perhaps with an exponent. Around it there are only signs, brackets, `%`, spaces, controls and characters of the profile's currency symbols. The proof lets any character outside ASCII pass for a mark or a space.
+- If the profile says that signs start formulas, the same goes for `@`, `＠`, `＋`, `－`, `+` and `-`, unless the sign is the last character.
+- The one exception is in a general or numeric column, where `+` or `-` may start a single number. That's one run of digits and marks, perhaps with an exponent. Around it there are only signs, brackets, `%`, spaces, controls and characters of the profile's currency symbols. The proof lets any character outside ASCII pass for a mark or a space.
 
 **Guards**
-- A guard is one apostrophe in front, and a closing backtick only in the cases above.
-- A guarded cell is read as text with all its characters. If the importer hides the apostrophe, the model simply assumes that it keeps the rest. If it shows it and trims text, a guarded cell has no white space at either end, whatever the model says.
+- A guard is one apostrophe in front, and a closing backtick only as "White space at the end of a cell" describes.
+- A guarded cell is read as text with all its characters, and with any closing backtick. If the importer hides the apostrophe, the model simply assumes that it keeps the rest.
+- If the importer shows the apostrophe and trims text, a guarded cell has no space, tab, line end or form feed at either end, whatever the model says. It may still end in other white space, such as a no-break space.
 - Restoring gives back every cell and table exactly, including cells that already looked guarded.
-- A numeric column leaves alone a minus followed by digits, with or without decimals, if the digits before the decimal mark are within the profile's precision (and at most 307). The exceptions are one with over 307 decimals that the model finds too small to hold, and one that wouldn't be read as it was meant.
+- A numeric column leaves a plain negative number alone, if its whole digits fit the profile's precision and it would be read as it was meant. Plain means a minus, digits, and perhaps **the profile's** decimal mark and more digits. So under Germany's profile `-12,50` is left alone, but `-12.50` is guarded. With over 307 digits on either side of the mark, a number may be guarded as too large or too small.
 - A cell that would be read as text is left alone if it would arrive whole and doesn't start with an apostrophe.
 
 **Cells with no guard**
@@ -140,19 +144,19 @@ These hold for every cell, profile and notation. The claims are in proved.stet a
 - A date is in a date column, and the model found it full. Its predicted value has a year, and any time is under 24 hours.
 - A truth value is in a general column, and is written as the first of the profile's words for it, in capitals.
 - A number in a general column is only digits, a decimal mark and a minus. It's written exactly as its predicted value, and fits the shown width. It has no leading zero, and all its significant digits fit the precision.
-- In a number in a numeric column, the significant digits that stand before the decimal mark both as written and after any exponent or percent sign fit the precision. The proof takes any `%` for a percent sign, even one inside a currency symbol. The model found the number neither too large nor too small to hold, and found no stray group mark.
+- A number in a numeric column loses no whole digit for lack of precision. A digit counts as whole only if it's before the decimal mark both as written and after any exponent or `%`, even a `%` inside a currency symbol. Other digits may be rounded away, as in `4.111111111111111E+15`, which arrives as 4111111111111110. The model found the number neither too large nor too small to hold, and found no stray group mark.
 - Whatever the model says, a cell that's all digits is guarded if it has more significant digits than the precision, or a leading zero outside a numeric column.
 
 **Meanings and misfits**
-- Each cell of a numeric or date column is empty, or arrives as the number or date that was meant, or is a misfit. Exactly one of those is true, if a missing value counts only as empty.
+- Below the headers, exactly one of these is true of each cell of a numeric or date column: it's empty, it arrives as the number or date that was meant, or it's a misfit. A missing value counts as empty here, though it doesn't arrive empty: `NULL` arrives as text, and `-999` in a numeric column as a number.
 - A cell is a misfit exactly when it's in such a column, is neither empty nor a missing value, and its safe text is read as text.
 - In a date column, a date that the model finds full is left alone exactly when it would be read as it was meant. Any other cell gets the text and the rescue that it would in a text column. Which dates are full is only tested.
 - Apart from its marks for a missing value, a notation changes nothing but this: in a numeric or date column, it guards a number or a date that would otherwise be left alone, and wouldn't be read as it was meant.
-- A missing value is never a misfit, by itself or in a table. Listing marks changes nothing for any other cell, and changes no cell's text or rescue.
+- A missing value is never a misfit, by itself or in a table. Listing marks changes nothing else, so a missing value gets the same guard and rescue as if it weren't listed.
 - `guard_rows` lists each cell that `guard` finds a misfit exactly once, with its position and its kind of column, in reading order. There are no others, and none is in a header.
 
 **Rescues**
-- `guard` gives a rescue exactly when it changes the cell. The rescue holds the prediction, and a harm that fits that kind of reading.
+- `guard` gives a rescue exactly when it changes the cell. The rescue holds what `predict` says of the cell, and a harm that fits it, such as "the importer would run it" for a formula.
 - The words of a number's rescue have fewer than twelve digits in all. That a table's rescue adds nothing to them but its position is only tested.
 - `guard_rows` gives each cell the text that `guard` would, in a text column if it's in a header. Each guarded cell has exactly one rescue, which has its position and the reason that `guard` would give. There are no others, and they're in reading order.
 
