@@ -37,3 +37,44 @@ README.md or NOTES.md names each of these gaps, and each could hurt a user. The 
 7. **A closing backtick stays where the importer hides the apostrophe.** `` =a ` `` goes out as ``` '=a `` ```, and arrives with two backticks. `restore` leaves both in a file that's saved from there, though README.md says that such an importer has "already taken the guard off".
 8. **An impossible date can pass for one in the next month.** With Czech months, `31 červen 2027` (31 June) is left alone in a date column as 31 July 2027, since `červen` also starts `červenec`. That follows the rule in NOTES.md for a word that fits several months.
 9. **A rescue's words show numbers of up to eleven digits.** That of `078051120` says "the number 78051120", so a log can hold a social security or phone number.
+
+## 2027-01-08, a second review, at 6e1ea65
+Two more bugs. The first shows under the regions' own profiles, and the second is small. The code hasn't changed since the review above.
+
+### What I tried
+I looked where that review didn't, again through a separate program, and with no spreadsheet to compare with.
+- About 150 cells by hand: prices as people write them, timestamps as databases print them, and Greek, Catalan and spelled-out Vietnamese months.
+- 300,000 numbers under 3,000 drawn profiles, with precisions from 1 to 38 and other habits on or off, in every kind of column. Each value, guard and misfit agreed with exact arithmetic and README.md's rules.
+- Every day and month from 0 to 32, in seven years and each date order. Just the real dates from 1900 on were left alone as dates, and the rest were misfits.
+- 100,000 small tables of quotes, separators and line ends. Each was guarded, written as CSV, and exported again as one cell of another region's table. All came back exactly.
+- One argument changed at a time, on 200,000 rows that take 0.6 s. They took 1.2 s with 10,000 marks for a missing value, 2 s with 300 currency symbols, and 9 s with 100 languages. One row of a million cells took 0.2 s.
+- Empty and ragged rows, more headers than rows, and the release of a caller that says `must not panic`. A card number stayed hidden when its rescue was logged, or printed in a list.
+
+### Bug 1: a round price such as `500,-` becomes negative, with no warning
+**Input.** Germany's profile, a `:numeric` column, and the cells below. It's the same with a notation that gives the German marks.
+
+**Right answer.** A dash straight after the decimal mark is the everyday way to write "and no cents" in German, so `500,-` is 500. By rules 6 and 10 of NOTES.md, each cell either arrives as that amount or is a misfit. If the importer would take the dash for a minus, the value suffers, and SPEC.md calls for a guard.
+
+| Cell | The amount written | What the program predicts | What it does |
+|-|-|-|-|
+| `500,-` | 500 | -500 | No guard, and no misfit |
+| `500,- €` | 500 | -500 | No guard, and no misfit |
+| `€ 1.200,-` | 1200 | -1200 | No guard, and no misfit |
+
+So a price is taken off the sum in place of being added to it. The same goes for `500,-` under France's profile, and for the Swiss `Fr. 20.-` and `CHF 1'200.-` under a profile with those symbols and marks. `500,--` and `500,–` are misfits, and `500-` and `500,00-` are rightly -500.
+
+README.md defines a cell's meaning by the model, so no claim is broken. What fails is its tested promise "that a cell's meaning is the value that you wrote out". No notation can say what the dash means.
+
+### Bug 2: a Greek month in capitals can get no guard
+**Input.** The United Kingdom's profile, with the Greek months as dates use them (`Ιανουαρίου` to `Δεκεμβρίου`) as its only `month_names`. The column is `:text`. The cell is `8 Μαΐου 2027`, put into capitals by `unicode.upper`, which spells `ΐ` as U+0399 U+0308 U+0301.
+
+**Right answer.** It's predicted as 8 May 2027, and guarded, since importer/profile.stet says that "a name matches in any case". The other eleven months are, after `unicode.upper`.
+
+**What the program did.** It predicted text, and gave no guard. It did the same for `8 ΜΑΪΟΥ 2027` and `8 ΜΑΡΤΙΟΥ 2027`, which drop the accent, as Greek capitals normally do. In a date column, each of the three is a misfit.
+
+### For the owner to decide
+These follow the rules as they're written, and add to the nine above.
+
+10. **A first word that months share counts as January.** It's an abbreviation, and "a word that fits several months is the first of them". With Vietnamese months spelled out (`Tháng Một` to `Tháng Mười Hai`), a date column leaves `tháng 12 2027` (December 2027) alone as 12 January 2027. So the first review's bug has a twin that needs no digits in the names. With Catalan's `de gener` and so on, `3 de 2027` passes for 3 January 2027.
+11. **The dot after a currency symbol can become a decimal point.** With `Rs` listed but not `Rs.`, a numeric column leaves `Rs.500` alone as 0.5, with no misfit. With both listed, it's 500.
+12. **A general column ignores the notation, and can change an amount.** If my decimal mark is a point, then under Germany's profile `1,234` is left alone there, and arrives as 1.234. That's also the kind of any column that I forget to declare.
