@@ -1,0 +1,64 @@
+// Tries prices as people write them, whose dashes and dots an importer takes for something else.
+
+import safecells { Column, Profile, guard, predict, restore }
+
+const german = Profile.germany()
+
+const swiss = Profile {
+  ..german,
+  decimal_mark: :point,
+  group_mark: :apostrophe,
+  currency_symbols: ["Fr.", "CHF"],
+}
+
+const for_its_dash = "its dash would be taken for a minus"
+
+fn expect_guarded(cell: Str, profile: Profile, value: Str, reason: Str) {
+  expect "{predict(cell, profile)}" == "the number {value}"
+  for column in Column.all {
+    safe = guard(cell, profile, column)
+    expect safe.text == "'{cell}" and restore(safe.text) == cell
+    expect safe.rescue.map(rescue => "{rescue}")
+      == "would be read as the number {value}, and {reason}"
+    expect safe.is_misfit == (column is :numeric | :date)
+  }
+}
+
+fn expect_left_alone(cell: Str, profile: Profile, value: Str) {
+  safe = guard(cell, profile, :numeric)
+  expect safe.text == cell and not safe.is_misfit and restore(safe.text) == cell
+  expect "{predict(cell, profile)}" == "the number {value}"
+}
+
+fn expect_unguarded_misfit(cell: Str, profile: Profile) {
+  safe = guard(cell, profile, :numeric)
+  expect safe.text == cell and safe.is_misfit and restore(safe.text) == cell
+}
+
+test "a round price is guarded for its dash" {
+  expect_guarded(each("500,-", "500,- €", "500, -"), german, "-500", for_its_dash)
+  expect_guarded("€ 1.200,-", german, "-1200", for_its_dash)
+  expect_guarded("0,-", german, "0", for_its_dash)
+  expect_guarded("Fr. 20.-", swiss, "-20", for_its_dash)
+  expect_guarded("CHF 1'200.-", swiss, "-1200", for_its_dash)
+}
+
+test "any other minus is a real one" {
+  expect_left_alone(each("500-", "500,00-", "-500,", "(500,)", "5,E2-"), german, "-500")
+  expect_left_alone("500,", german, "500")
+  expect_left_alone("CHF 1'200.50", swiss, "1200.5")
+  expect_left_alone(each("Fr.-20", "20 Fr.-"), swiss, "-20")
+}
+
+test "a round price that stays text is a misfit with no guard" {
+  expect_unguarded_misfit("500,--", german)
+  expect_unguarded_misfit("500,-", Profile { ..german, reads_accounting_negatives: false })
+}
+
+test "only a number that can't be held, or has a stray mark, has a worse harm than its dash" {
+  expect guard("{"9".repeat(400)},-", german).rescue?.harm == :overflowed
+  expect guard("1234.567,-", german).rescue?.harm == :mark_misread
+  expect guard("1234567890123456,-", german).rescue?.harm == :rounded
+  expect_guarded(each("007,-", " 7,- "), german, "-7", for_its_dash)
+  expect_guarded("126,-%", Profile { ..german, precision: 2 }, "-1.3", for_its_dash)
+}
