@@ -6,8 +6,8 @@ import ./importer/numbers { read_number }
 import ./importer/numerals { parse_numeral }
 import ./importer/reading { is_written_in_full }
 import ./importer/spelling {
-  around_is_transitive, decimals_of, exponent_of, fit_in, is_around_at, is_the_number_in,
-  whole_digits_of,
+  around_is_transitive, decimals_of, exponent_of, fit_in, is_around_at, is_round_price,
+  is_the_number_in, whole_digits_of,
 }
 import ./safecells { Column, Notation, Profile, guard, guard_rows, predict, restore, restore_rows }
 
@@ -284,6 +284,20 @@ proof fn digits_are_a_numeral(cell: Str, profile: Profile) {
   claim if parse_numeral(cell, profile) returns found {
     found is some(numeral) and numeral.whole == cell
   }
+}
+
+// This looks at the cell itself, so it holds even if `predict` is wrong about what's a sign.
+pub proof fn a_round_price_never_arrives_as_a_number(
+  cell: Str,
+  profile: Profile,
+  column: Column,
+  notation: Notation,
+) {
+  require is_round_price(cell, profile)
+
+  claim predict(guard(cell, profile, column, notation).text, profile) is not :number(_)
+
+  prove is_round_price(cell.trim_prefix("\u{feff}").trim(), profile)
 }
 
 pub proof fn every_guard_is_explained(

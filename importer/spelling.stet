@@ -38,6 +38,16 @@ pub spec fn exponent_of(number: [u8]) -> Int {
   }
 }
 
+// Whether it ends in the decimal mark and a dash, and neither is the end of a currency symbol, as
+// the dot of "20 Fr.-" is.
+pub spec fn is_round_price(text: [u8], profile: Profile) -> Bool {
+  text is [.., mark, '-']
+    and mark == mark_of(profile)
+    and every symbol in profile.currency_symbols {
+      symbol.is_empty() or not (text.ends_with(symbol) or text[..text.size - 1].ends_with(symbol))
+    }
+}
+
 spec fn mark_of(profile: Profile) -> u8 {
   if profile.decimal_mark is :point { '.' } else { ',' }
 }

@@ -62,3 +62,31 @@ test "only a number that can't be held, or has a stray mark, has a worse harm th
   expect_guarded(each("007,-", " 7,- "), german, "-7", for_its_dash)
   expect_guarded("126,-%", Profile { ..german, precision: 2 }, "-1.3", for_its_dash)
 }
+
+// The rest start from a price and write it out, so they know what was meant without the package.
+
+fn expect_its_value_or_a_misfit(cell: Str, profile: Profile, value: Str) {
+  safe = guard(cell, profile, :numeric)
+  expect (cell, "{predict(safe.text, profile)}")
+    == (cell, if safe.is_misfit { "text" } else { "the number {value}" })
+}
+
+test "a price with a dash for its cents arrives as that price, or is a misfit" (price: u32) {
+  for (region, group) in [(german, "."), (Profile.france(), "\u{202f}"), (swiss, "'")] {
+    mark = region.decimal_mark.symbol
+    for reads_accounting_negatives in [true, false] {
+      profile = Profile { ..region, reads_accounting_negatives }
+      for whole in ["{price}", Int(price).with_commas().replace(",", group)] {
+        for gap in ["", " ", "\u{a0}"] {
+          for unit in profile.currency_symbols + [""] {
+            for parts in [[unit, whole + mark, "-"], [whole + mark, "-", unit]] {
+              expect_its_value_or_a_misfit(parts.join(gap), profile, "{price}")
+            }
+
+            expect_its_value_or_a_misfit([whole + mark, unit, "-"].join(gap), profile, "{price}")
+          }
+        }
+      }
+    }
+  }
+}
