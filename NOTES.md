@@ -19,6 +19,7 @@
 14. A misfit's words never quote its cell, and being a misfit is no reason for a guard.
 15. A missing value is never reported as a misfit. It's a cell of a numeric or date column that's one of my marks, character for character.
 16. Listing my marks changes nothing for a cell that isn't one of them.
+17. A price that ends in a decimal mark and a dash never arrives as a negative number.
 
 ## Other rules
 - Invisible characters in front of a formula don't make it safe, in any number or order. They are Unicode's white space, control characters and default-ignorable ones, such as a byte-order mark or a zero-width space. A lone +, - or @ is text, and so is a lone ＋, － or ＠.
@@ -28,6 +29,7 @@
 - Every digit that would be printed counts toward "a long number", even the zeros of 0.00000000001 and the exponent of 1.234567891E+25.
 - An importer isn't trusted to keep a number's format, so 1,234, $5, 50% and 5E-30 are guarded outside a numeric column.
 - A group mark counts wherever three or more digits follow it, and in exact Indian groups if the profile reads those. A mix such as 1,23,456,789 is no number. If a mark is out of place, as in -3.14159 under a decimal comma, the cell is guarded even in a numeric column.
+- The dot that ends a currency symbol is no decimal mark, so with Fr. listed, 20 Fr.- is a real -20.
 - Text that could be a number or a date is a number. A year of one or two digits is from 1930 to 2029, and 29 February with no year is a date.
 - A mixed fraction such as 1 1/2 is guarded in every column. A truth value is left alone only in a general one, and only if it's written just as it would be shown: as the first of the profile's words for it, in capitals.
 - The white space that an importer trims is ASCII's: spaces, tabs, line ends and form feeds. A no-break space stays in text.

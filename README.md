@@ -68,6 +68,8 @@ Formulas, times and the like are guarded everywhere. The kind of column decides 
 
 In a numeric column, rounding calls for a guard only if a digit other than 0 that's beyond the precision stands before the decimal mark both as written and in the value, after any exponent or percent sign. So `-12345678901234567e-10` is left alone. So is `-1.2345678901234567E+16`, which arrives as -12345678901234600: it's how programs print large measurements, and they belong in sums.
 
+A round price such as `500,-`, `500,- €` or `Fr. 20.-` is guarded in every column, if the importer would take its dash for a minus. That's any amount whose digits end in the decimal mark, with a minus after them. `500-` and `500,00-` are real negative numbers.
+
 Only a `:date` column leaves a date alone, and only a full one, with its day, its month and a four-digit year all written. It may have a time, if that's written with an hour under 24, and any minutes and seconds under 60. Its format may be lost, and so may parts of a second. Any other cell there, such as `3/4/27` or `2027-01-08 24:00`, gets the text and the rescue that it would in a text column.
 
 The cells of a table's first `header_rows` rows are treated as in a text column. Positions count those rows too.
@@ -145,6 +147,7 @@ These hold for every cell, profile and notation. The claims are in proved.stet, 
 - A truth value is in a general column, and is written as the first of the profile's words for it, in capitals.
 - A number in a general column is only digits, a decimal mark and a minus. It's written exactly as its predicted value, and fits the shown width. It has no leading zero, and all its significant digits fit the precision.
 - A number in a numeric column loses no whole digit for lack of precision. A digit counts as whole only if it's before the decimal mark both as written and after any exponent or `%`, even a `%` inside a currency symbol. Other digits may be rounded away, as in `4.111111111111111E+15`, which arrives as 4111111111111110. The model found the number neither too large nor too small to hold, and found no stray group mark.
+- A cell that ends in the profile's decimal mark and a dash, such as `500,-`, is never read as a number, unless the mark or the dash is the end of a currency symbol. With anything between or after them, as in `500,- €`, that's only tested.
 - Whatever the model says, a cell that's all digits is guarded if it has more significant digits than the precision, or a leading zero outside a numeric column.
 
 **Meanings and misfits**
@@ -167,6 +170,7 @@ No input makes the package panic, and `guard` always ends.
 - A number's predicted value, with its sign, exponent, percent sign, rounding and overflow. tests/amounts.tests compares that, and whether it's guarded, with exact arithmetic.
 - Which dates are full. tests/date_columns.tests writes drawn dates in each order, with and without each part, and with times on both sides of each limit.
 - That a cell's meaning is the value that you wrote out. tests/meanings.tests writes dates and amounts in every notation, for every importer's order and marks.
+- That a price with a dash for its cents arrives as that price or is a misfit, wherever its symbol and spaces are. tests/prices.tests writes drawn prices in each way.
 - Which group marks are stray, which of its harms a number's rescue names, and the values of dates and times.
 - That other negative numbers, such as `-1,234.50`, `-12345678901234567e-10` and `(5)`, are left alone in a numeric column.
 - That a numeric column leaves a grouped amount alone whenever it would without the marks, unless one is stray or a notation gives it another meaning. tests/groups.tests tries every split into up to five short groups, with and without Indian grouping.

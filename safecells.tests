@@ -138,8 +138,16 @@ test "a rescue doesn't print a number of twelve or more digits" {
   expect restore(guard(cell, usual).text) == cell
 }
 
-expect Harm.all.filter(harm => not harm.keeps_number)
-  == [:executed, :overflowed, :underflowed, :mark_misread, :rounded, :looks_guarded, :not_as_meant]
+expect Harm.all.filter(harm => not harm.keeps_number) == [
+  :executed,
+  :overflowed,
+  :underflowed,
+  :mark_misread,
+  :rounded,
+  :dash_misread,
+  :looks_guarded,
+  :not_as_meant,
+]
 
 fn columns_that_guard(cell: Str, profile: Profile = usual) -> List<Column> {
   Column.all.filter(column => guard(cell, profile, column).text != cell)

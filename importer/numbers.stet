@@ -25,6 +25,7 @@ pub fn read_number(text: Str, profile: Profile) -> Number? {
   claim if parse_numeral(text, profile) is some(written)
       and written.exponent == 0
       and not written.has_stray_mark
+      and not written.has_dash_for_cents
       and written.whole.size <= min(profile.precision, max_power) {
     result is some(number)
       and ((number.harm?.keeps_number else true)
@@ -35,7 +36,9 @@ pub fn read_number(text: Str, profile: Profile) -> Number? {
   claim if result is some(number) {
     parse_numeral(text, profile) is some(written)
       and if number.harm?.keeps_number else true {
-        fit_in(written.digits_that_stay_whole(), profile.precision) and not written.has_stray_mark
+        fit_in(written.digits_that_stay_whole(), profile.precision)
+          and not written.has_stray_mark
+          and not written.has_dash_for_cents
       }
   }
 
@@ -60,6 +63,8 @@ pub fn read_number(text: Str, profile: Profile) -> Number? {
     :underflowed
   } else if numeral.digits_that_stay_whole().trim_chars("0").size > profile.precision {
     :rounded
+  } else if numeral.has_dash_for_cents {
+    :dash_misread
   } else if kept != exact {
     :decimals_rounded
   } else if numeral.whole.size > 1 and numeral.whole.starts_with("0") {

@@ -4,7 +4,7 @@ import ./characters { has_only_digits, trim_gaps }
 import ./profile { Profile }
 import ./spelling {
   around_is_transitive, decimals_of, exponent_of, is_around, is_bare_number, is_digit_or_mark,
-  is_exponent, is_the_number_in, whole_digits_of,
+  is_exponent, is_round_price, is_the_number_in, whole_digits_of,
 }
 
 const exponent_marks = ascii_set("eE")
@@ -24,6 +24,9 @@ pub data Numeral {
 
   // Whether a group mark stood where nobody would put one, as in 3.14159 under a decimal comma.
   has_stray_mark: Bool,
+
+  // Whether its minus stands where the decimals would, as in 500,- for 500 and no cents.
+  has_dash_for_cents: Bool,
 }
 
 // How many places the exponent and the percent sign move the decimal mark to the right.
@@ -48,10 +51,11 @@ pub spec fn Numeral.has_digits_of(self, number: [u8], profile: Profile) -> Bool 
     and @exponent == exponent_of(number).clamp(-(1 << 56), 1 << 56)
 }
 
-type Sign = plus | minus
+type Sign = plus | minus | minus_at_the_end
 
 pub fn parse_numeral(text: Str, profile: Profile) -> Numeral? {
   claim if result is some(numeral) { numeral.is_written_in(text, profile) }
+  claim if result is some(numeral) and is_round_price(text, profile) { numeral.has_dash_for_cents }
 
   (sign, unsigned) = cut_sign(text)
   parse_unsigned(unsigned, sign, profile) else parse_amount(text, profile)
@@ -69,6 +73,7 @@ pub fn is_mixed_fraction(text: Str) -> Bool {
 // An amount has at most one sign and one unit, and either may be outside the other: -$5 or $(5).
 fn parse_amount(text: Str, profile: Profile) -> Numeral? {
   claim if result is some(numeral) { numeral.is_written_in(text, profile) }
+  claim if result is some(numeral) and is_round_price(text, profile) { numeral.has_dash_for_cents }
 
   (outer_sign, with_unit) = cut_amount_sign(text, profile)
   (is_percentage, inner) = cut_unit(trim_gaps(with_unit), profile)
@@ -83,6 +88,25 @@ fn parse_amount(text: Str, profile: Profile) -> Numeral? {
     around_is_transitive(text, inner, trim_gaps(inner), profile)
     around_is_transitive(text, trim_gaps(inner), unsigned, profile)
     around_is_transitive(text, unsigned, trim_gaps(unsigned), profile)
+  }
+
+  spec last = if profile.reads_accounting_negatives { profile.decimal_mark.byte } else { '-' }
+  prove if is_round_price(text, profile) {
+    trim_gaps(unsigned).is_empty() or trim_gaps(unsigned).bytes.last() == last
+  } by {
+    prove with_unit.bytes.last() == last
+    prove trim_gaps(with_unit).bytes.last() == last
+    prove with_unit.ends_with(trim_gaps(with_unit))
+    prove every symbol in profile.currency_symbols {
+      symbol.is_empty() or not with_unit.ends_with(symbol)
+    }
+
+    prove every symbol in profile.currency_symbols {
+      symbol.is_empty() or not trim_gaps(with_unit).ends_with(symbol)
+    }
+
+    prove trim_gaps(with_unit).ends_with(inner)
+    prove inner.is_empty() or trim_gaps(inner).bytes.last() == last
   }
 
   var numeral = try parse_unsigned(trim_gaps(unsigned), outer_sign else inner_sign, profile)
@@ -102,7 +126,14 @@ fn parse_unsigned(text: Str, sign: Sign?, profile: Profile) -> Numeral? {
   if not has_only_digits(decimals) or (grouped.is_empty() and decimals.is_empty()) { return none }
 
   (whole, has_stray_mark) = try join_groups(grouped, profile)
-  Numeral { is_negative: sign == :minus, whole, decimals, exponent, has_stray_mark }
+  Numeral {
+    is_negative: sign is some(:minus | :minus_at_the_end),
+    whole,
+    decimals,
+    exponent,
+    has_stray_mark,
+    has_dash_for_cents: sign == :minus_at_the_end and text.ends_with(profile.decimal_mark.symbol),
+  }
 }
 
 // Returns the digits, and whether a mark was stray. Importers accept a mark wherever at least three
@@ -166,7 +197,7 @@ fn cut_amount_sign(text: Str, profile: Profile) -> (Sign?, Str) {
 
   if profile.reads_accounting_negatives {
     if text.strip_prefix("(")?.strip_suffix(")") is some(rest) { return (:minus, rest) }
-    if text.strip_suffix("-") is some(rest) { return (:minus, rest) }
+    if text.strip_suffix("-") is some(rest) { return (:minus_at_the_end, rest) }
   }
 
   cut_sign(text)
@@ -176,6 +207,9 @@ fn cut_amount_sign(text: Str, profile: Profile) -> (Sign?, Str) {
 fn cut_unit(text: Str, profile: Profile) -> (Bool, Str) {
   claim is_around(text, result.1, profile)
   claim if result.0 { text.has('%') }
+  claim text.ends_with(result.1)
+    or text.ends_with("%")
+    or any symbol in profile.currency_symbols { not symbol.is_empty() and text.ends_with(symbol) }
 
   if strip_either_end(text, "%") is some(rest) { return (true, rest) }
 
