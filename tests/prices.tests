@@ -11,7 +11,10 @@ const swiss = Profile {
   currency_symbols: ["Fr.", "CHF"],
 }
 
+const indian = Profile { ..Profile.united_kingdom(), currency_symbols: ["Rs", "$"] }
+
 const for_its_dash = "its dash would be taken for a minus"
+const for_its_dot = "the dot after its currency symbol would be taken for a decimal point"
 
 fn expect_guarded(cell: Str, profile: Profile, value: Str, reason: Str) {
   expect "{predict(cell, profile)}" == "the number {value}"
@@ -61,6 +64,25 @@ test "only a number that can't be held, or has a stray mark, has a worse harm th
   expect guard("1234567890123456,-", german).rescue?.harm == :rounded
   expect_guarded(each("007,-", " 7,- "), german, "-7", for_its_dash)
   expect_guarded("126,-%", Profile { ..german, precision: 2 }, "-1.3", for_its_dash)
+}
+
+test "an amount is guarded for the dot after its symbol's last letter" {
+  expect_guarded(each("Rs.500", " +Rs.50 "), indian, "0.5", for_its_dot)
+  expect_guarded(each("-Rs.500", "(Rs.500)", "Rs.500-"), indian, "-0.5", for_its_dot)
+  expect_guarded("Rs.126", Profile { ..indian, precision: 2 }, "0.13", for_its_dot)
+}
+
+test "any other decimal mark is a real one" {
+  expect_left_alone("Rs500", indian, "500")
+  expect_left_alone(each("Rs 0.5", "Rs0.5", "Rs .5", "Rs+.5", ".5Rs", "$.50"), indian, "0.5")
+  expect_left_alone("Rs.500", Profile { ..indian, currency_symbols: ["Rs", "$", "Rs."] }, "500")
+  expect_left_alone("R$.50", Profile { ..indian, currency_symbols: ["R", "R$"] }, "0.5")
+  expect_left_alone("Rs,50", Profile { ..indian, decimal_mark: :comma }, "0.5")
+}
+
+test "a number that can't be held has a worse harm than its dot" {
+  expect guard("Rs.5e400", indian).rescue?.harm == :overflowed
+  expect guard("Rs.5e-400", indian).rescue?.harm == :underflowed
 }
 
 // The rest start from a price and write it out, so they know what was meant without the package.
