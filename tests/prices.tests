@@ -112,3 +112,37 @@ test "a price with a dash for its cents arrives as that price, or is a misfit" (
     }
   }
 }
+
+// The last letter of some of these is followed by a vowel sign or an accent.
+const shortened_symbols: List<Text> = [
+  "R",
+  "Rs",
+  "Fr",
+  "kr",
+  "zł",
+  "Kč",
+  "Kc\u{30c}",
+  "руб",
+  "Δρχ",
+  "د.إ",
+  "रु",
+  "ரூ",
+]
+
+test "a price whose symbol is written with a dot arrives as that price, or is a misfit" (
+  price: u32,
+) {
+  for symbol in shortened_symbols {
+    listings: List<List<Text>> = [[symbol], ["{symbol}."], [symbol, "{symbol}."]]
+    for currency_symbols in listings {
+      profile = Profile { ..indian, currency_symbols }
+      for gap in ["", " "] {
+        cell = "{symbol}.{gap}{price}"
+        expect_its_value_or_a_misfit(cell, profile, "{price}")
+        for refund in ["-{cell}", "- {cell}", "({cell})", "{cell}-"] {
+          expect_its_value_or_a_misfit(refund, profile, "{-Int(price)}")
+        }
+      }
+    }
+  }
+}
