@@ -70,6 +70,8 @@ In a numeric column, rounding calls for a guard only if a digit other than 0 tha
 
 A round price such as `500,-`, `500,- €` or `Fr. 20.-` is guarded in every column, if the importer would take its dash for a minus. That's any amount whose digits end in the decimal mark, with a minus after them. `500-` and `500,00-` are real negative numbers.
 
+So is an amount whose decimal point comes straight after a currency symbol that ends in a letter. With `Rs` among the profile's symbols, `Rs.500` would arrive as 0.5. List `Rs.` too, and it's left alone in a numeric column, as 500.
+
 Only a `:date` column leaves a date alone, and only a full one, with its day, its month and a four-digit year all written. It may have a time, if that's written with an hour under 24, and any minutes and seconds under 60. Its format may be lost, and so may parts of a second. Any other cell there, such as `3/4/27` or `2027-01-08 24:00`, gets the text and the rescue that it would in a text column.
 
 The cells of a table's first `header_rows` rows are treated as in a text column. Positions count those rows too.
@@ -170,7 +172,7 @@ No input makes the package panic, and `guard` always ends.
 - A number's predicted value, with its sign, exponent, percent sign, rounding and overflow. tests/amounts.tests compares that, and whether it's guarded, with exact arithmetic.
 - Which dates are full. tests/date_columns.tests writes drawn dates in each order, with and without each part, and with times on both sides of each limit.
 - That a cell's meaning is the value that you wrote out. tests/meanings.tests writes dates and amounts in every notation, for every importer's order and marks.
-- That a price with a dash for its cents arrives as that price or is a misfit, wherever its symbol and spaces are. tests/prices.tests writes drawn prices in each way.
+- That a price with a dash for its cents arrives as that price or is a misfit, wherever its symbol and spaces are, and likewise one such as `Rs.500`, with a dot after its symbol. tests/prices.tests writes drawn prices in each way.
 - Which group marks are stray, which of its harms a number's rescue names, and the values of dates and times.
 - That other negative numbers, such as `-1,234.50`, `-12345678901234567e-10` and `(5)`, are left alone in a numeric column.
 - That a numeric column leaves a grouped amount alone whenever it would without the marks, unless one is stray or a notation gives it another meaning. tests/groups.tests tries every split into up to five short groups, with and without Indian grouping.

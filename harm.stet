@@ -7,6 +7,7 @@ pub table Harm     | keeps_number: Bool | consequence: Str {
   mark_misread     | false              | "a mark in it would be taken for a thousands separator"
   rounded          | false              | "its last digits would be rounded away"
   dash_misread     | false              | "its dash would be taken for a minus"
+  dot_misread      | false              | "the dot after its currency symbol would be taken for a decimal point"
   decimals_rounded | true               | "its last decimal places would be rounded away"
   zeros_dropped    | true               | "its leading zeros would be lost"
   reformatted      | true               | "the way that it was written would be lost"

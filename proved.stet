@@ -201,8 +201,9 @@ pub proof fn an_unguarded_cell_arrives_as_written_or_as_a_number_or_date(
       :number(number) => match column {
         :general => number.value.replace(".", profile.decimal_mark.symbol) == cell
           and number.value.trim_prefix("-").size <= profile.shown_width
-        :numeric => number.harm
-          is not some(:overflowed | :underflowed | :mark_misread | :rounded | :dash_misread)
+        :numeric => number.harm is not some(
+          :overflowed | :underflowed | :mark_misread | :rounded | :dash_misread | :dot_misread
+        )
         :text | :date => false
       }
       :date(_) | :date_time(_, _) => column is :date and is_written_in_full(cell, profile)
@@ -542,5 +543,6 @@ proof fn plain_negatives_are_numerals(cell: Str, whole_digits: Size, profile: Pr
       and not numeral.is_percentage
       and not numeral.has_stray_mark
       and not numeral.has_dash_for_cents
+      and not numeral.has_dot_after_letter
   }
 }

@@ -145,6 +145,7 @@ expect Harm.all.filter(harm => not harm.keeps_number) == [
   :mark_misread,
   :rounded,
   :dash_misread,
+  :dot_misread,
   :looks_guarded,
   :not_as_meant,
 ]

@@ -26,6 +26,7 @@ pub fn read_number(text: Str, profile: Profile) -> Number? {
       and written.exponent == 0
       and not written.has_stray_mark
       and not written.has_dash_for_cents
+      and not written.has_dot_after_letter
       and written.whole.size <= min(profile.precision, max_power) {
     result is some(number)
       and ((number.harm?.keeps_number else true)
@@ -65,6 +66,8 @@ pub fn read_number(text: Str, profile: Profile) -> Number? {
     :rounded
   } else if numeral.has_dash_for_cents {
     :dash_misread
+  } else if numeral.has_dot_after_letter {
+    :dot_misread
   } else if kept != exact {
     :decimals_rounded
   } else if numeral.whole.size > 1 and numeral.whole.starts_with("0") {

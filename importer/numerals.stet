@@ -1,6 +1,6 @@
 // Recognizes the ways of writing a number that an importer accepts.
 
-import ./characters { has_only_digits, trim_gaps }
+import ./characters { ends_in_letter, has_only_digits, trim_gaps }
 import ./profile { Profile }
 import ./spelling {
   around_is_transitive, decimals_of, exponent_of, is_around, is_bare_number, is_digit_or_mark,
@@ -27,6 +27,9 @@ pub data Numeral {
 
   // Whether its minus stands where the decimals would, as in 500,- for 500 and no cents.
   has_dash_for_cents: Bool,
+
+  // Whether its decimal point comes straight after its symbol's last letter, as in Rs.500.
+  has_dot_after_letter: Bool = false,
 }
 
 // How many places the exponent and the percent sign move the decimal mark to the right.
@@ -111,6 +114,9 @@ fn parse_amount(text: Str, profile: Profile) -> Numeral? {
 
   var numeral = try parse_unsigned(trim_gaps(unsigned), outer_sign else inner_sign, profile)
   numeral.is_percentage = is_percentage
+  numeral.has_dot_after_letter = inner.starts_with(".")
+    and trim_gaps(with_unit).strip_suffix(inner) is some(symbol)
+    and ends_in_letter(symbol)
   numeral
 }
 
