@@ -1,11 +1,8 @@
 // Tries dates whose month is a word that could be taken for another month's.
 
 import safecells { MonthNames, Profile, guard, predict, restore }
-
-const vietnamese: MonthNames = [
-  "tháng 1", "tháng 2", "tháng 3", "tháng 4", "tháng 5", "tháng 6", "tháng 7", "tháng 8",
-  "tháng 9", "tháng 10", "tháng 11", "tháng 12",
-]
+import time
+import ./months { languages, vietnamese }
 
 fn with_months(take month_names: List<MonthNames>) -> Profile {
   Profile { ..Profile.united_kingdom(), month_names }
@@ -39,4 +36,19 @@ test "a month's name doesn't take the first digit of a number" {
   profile = with_months([vietnamese])
   expect "{predict("tháng 13 2027", profile)}" == "the date 13 January 2027"
   expect predict("5 tháng 12027", profile) is :text(_)
+}
+
+test "a month's whole name is that month, and makes no full date with just a day or a year" {
+  (names, others) = (each(languages), each(languages))
+  profile = with_months(each([names, others], [others, names]))
+  for index, name in names {
+    if others.find(name) is some(other) and other != index { continue }
+    month = time.month_names[index]
+    for separator in [" ", "/", "-", ", "] {
+      expect_guarded("{name}{separator}2027", profile, "the date 1 {month} 2027")
+      expect_guarded("2027{separator}{name}", profile, "the date 1 {month} 2027")
+      expect_guarded("15{separator}{name}", profile, "the date 15 {month}")
+      expect_left_alone("15{separator}{name}{separator}2027", profile, "15 {month} 2027")
+    }
+  }
 }

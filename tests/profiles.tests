@@ -1,42 +1,10 @@
 // Tries profiles that a caller writes, whose names and symbols aren't those of the four regions.
 
-import safecells { MonthNames, Profile, guard, predict }
+import safecells { Profile, guard, predict }
 import unicode
+import ./months { languages, last_days }
 
 const british = Profile.united_kingdom()
-
-const languages: List<MonthNames> = [
-  british.month_names[0],
-  Profile.france().month_names[0],
-  [
-    "tammikuu", "helmikuu", "maaliskuu", "huhtikuu", "toukokuu", "kesäkuu", "heinäkuu", "elokuu",
-    "syyskuu", "lokakuu", "marraskuu", "joulukuu",
-  ],
-
-  // Listopad is November in Czech, and October in Croatian.
-  [
-    "leden", "únor", "březen", "duben", "květen", "červen", "červenec", "srpen", "září", "říjen",
-    "listopad", "prosinec",
-  ],
-  [
-    "siječanj", "veljača", "ožujak", "travanj", "svibanj", "lipanj", "srpanj", "kolovoz", "rujan",
-    "listopad", "studeni", "prosinac",
-  ],
-  [
-    "Ocak", "Şubat", "Mart", "Nisan", "Mayıs", "Haziran", "Temmuz", "Ağustos", "Eylül", "Ekim",
-    "Kasım", "Aralık",
-  ],
-
-  // These have spaces, vowel signs and dots in them.
-  [
-    "Eanáir", "Feabhra", "Márta", "Aibreán", "Bealtaine", "Meitheamh", "Iúil", "Lúnasa",
-    "Meán Fómhair", "Deireadh Fómhair", "Samhain", "Nollaig",
-  ],
-  ["जनवरी", "फ़रवरी", "मार्च", "अप्रैल", "मई", "जून", "जुलाई", "अगस्त", "सितंबर", "अक्तूबर", "नवंबर", "दिसंबर"],
-  ["ม.ค.", "ก.พ.", "มี.ค.", "เม.ย.", "พ.ค.", "มิ.ย.", "ก.ค.", "ส.ค.", "ก.ย.", "ต.ค.", "พ.ย.", "ธ.ค."],
-]
-
-const last_days = [31, 28, 31, 30, 31, 30, 31, 31, 30, 31, 30, 31]
 
 test "a date is guarded however its month is cut short, whatever other languages are listed" {
   (names, others) = (each(languages), each(languages))

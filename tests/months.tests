@@ -1,0 +1,52 @@
+// The months' names that the other tests share.
+
+import safecells { MonthNames, Profile }
+
+pub const last_days = [31, 28, 31, 30, 31, 30, 31, 31, 30, 31, 30, 31]
+
+// Listopad is November in Czech, and October in Croatian.
+pub const czech: MonthNames = [
+  "leden", "únor", "březen", "duben", "květen", "červen", "červenec", "srpen", "září", "říjen",
+  "listopad", "prosinec",
+]
+
+pub const croatian: MonthNames = [
+  "siječanj", "veljača", "ožujak", "travanj", "svibanj", "lipanj", "srpanj", "kolovoz", "rujan",
+  "listopad", "studeni", "prosinac",
+]
+
+pub const vietnamese: MonthNames = [
+  "tháng 1", "tháng 2", "tháng 3", "tháng 4", "tháng 5", "tháng 6", "tháng 7", "tháng 8",
+  "tháng 9", "tháng 10", "tháng 11", "tháng 12",
+]
+
+pub const vietnamese_in_words: MonthNames = [
+  "Tháng Một", "Tháng Hai", "Tháng Ba", "Tháng Tư", "Tháng Năm", "Tháng Sáu", "Tháng Bảy",
+  "Tháng Tám", "Tháng Chín", "Tháng Mười", "Tháng Mười Một", "Tháng Mười Hai",
+]
+
+pub const languages: List<MonthNames> = [
+  Profile.united_kingdom().month_names[0],
+  Profile.france().month_names[0],
+  [
+    "tammikuu", "helmikuu", "maaliskuu", "huhtikuu", "toukokuu", "kesäkuu", "heinäkuu", "elokuu",
+    "syyskuu", "lokakuu", "marraskuu", "joulukuu",
+  ],
+  czech,
+  croatian,
+  [
+    "Ocak", "Şubat", "Mart", "Nisan", "Mayıs", "Haziran", "Temmuz", "Ağustos", "Eylül", "Ekim",
+    "Kasım", "Aralık",
+  ],
+
+  // These have spaces, vowel signs, dots and digits in them.
+  [
+    "Eanáir", "Feabhra", "Márta", "Aibreán", "Bealtaine", "Meitheamh", "Iúil", "Lúnasa",
+    "Meán Fómhair", "Deireadh Fómhair", "Samhain", "Nollaig",
+  ],
+  ["जनवरी", "फ़रवरी", "मार्च", "अप्रैल", "मई", "जून", "जुलाई", "अगस्त", "सितंबर", "अक्तूबर", "नवंबर", "दिसंबर"],
+  ["ม.ค.", "ก.พ.", "มี.ค.", "เม.ย.", "พ.ค.", "มิ.ย.", "ก.ค.", "ส.ค.", "ก.ย.", "ต.ค.", "พ.ย.", "ธ.ค."],
+  vietnamese,
+  vietnamese_in_words,
+  ["M01", "M02", "M03", "M04", "M05", "M06", "M07", "M08", "M09", "M10", "M11", "M12"],
+]
