@@ -34,7 +34,9 @@
 - Text that could be a number or a date is a number. A year of one or two digits is from 1930 to 2029, and 29 February with no year is a date.
 - A mixed fraction such as 1 1/2 is guarded in every column. A truth value is left alone only in a general one, and only if it's written just as it would be shown: as the first of the profile's words for it, in capitals.
 - The white space that an importer trims is ASCII's: spaces, tabs, line ends and form feeds. A no-break space stays in text.
-- A word that fits several months is the first of them that makes a date. Turkish's i, İ, ı and I all match each other, under every profile.
+- A run of digits is never split between a month's name and a number.
+- A date that can be read with a month's whole name is read so, ahead of any abbreviation. Apart from that, a word that fits several months is predicted as the first of them that makes a date.
+- Turkish's i, İ, ı and I all match each other, under every profile.
 - A byte-order mark at the start of a cell counts as white space that every importer trims.
 - White space around a full date is part of its format, as it is around an amount. An hour with AM or PM and no minutes, as in 2027-01-08 9 PM, is a time that a full date may have.
 - Only a cell with no characters is empty, so one of white space alone is a misfit in a numeric or date column, unless it's a mark for a missing value.

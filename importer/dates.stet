@@ -13,6 +13,7 @@ const leap_year = 2000
 
 const shortest_abbreviation = 3
 const most_fields = 3
+const any_digit = ascii_set("0123456789")
 
 // With no year, the importer supplies the current one. With no day written, `day` is 1.
 pub data Date { year: time.Year?, month: time.Month, day: time.Day }
@@ -53,7 +54,7 @@ const with_full_year: List<List<Role>> = [
 const with_month_name: List<List<Role>> = day_first + month_first + year_first
 
 // A word of the cell, and the month that it's being tried as.
-data MonthWord { word: Str, month: time.Month }
+data MonthWord { word: Str, month: time.Month, is_whole_name: Bool }
 
 pub fn read_date(text: Str, profile: Profile) -> WrittenDate? {
   claim if result is some(written) and written.is_full { written.date.year is not none }
@@ -61,17 +62,20 @@ pub fn read_date(text: Str, profile: Profile) -> WrittenDate? {
   (_, rest) = unicode.split_prefix_where(text, char => char.is_digit() or is_date_punctuation(char))
   if rest.is_empty() { return read_fields(text, none, profile) }
 
-  // A word may fit several months, and only some of them may have the day.
+  // A word may fit several months, and only some of them may have the day. A whole name comes ahead
+  // of any abbreviation.
+  var abbreviated: WrittenDate? = none
   for names in profile.month_names {
     for index, name in names {
-      word = name_at_start(rest, name) else continue
-      if read_fields(text, MonthWord { word, month: index + 1 }, profile) is some(written) {
-        return written
-      }
+      named = word_at_start(rest, name, index + 1)
+      if not named.is_recognized() { continue }
+      written = read_fields(text, named, profile) else continue
+      if named.is_whole_name { return written }
+      abbreviated = abbreviated else written
     }
   }
 
-  none
+  abbreviated
 }
 
 fn read_fields(text: Str, month_word: MonthWord?, profile: Profile) -> WrittenDate? {
@@ -141,12 +145,17 @@ fn cut_field(text: Str, month_word: MonthWord?) -> (Field, Str)? {
   }
 }
 
-// Returns the name, or an abbreviation of it, as it's written at the start of the text.
-fn name_at_start(text: Str, name: Str) -> Str? {
+// Returns as much of the month's name as the text starts with, as it's written there. That never
+// ends inside a run of digits, so "tháng 12" doesn't start with the name "tháng 1".
+fn word_at_start(text: Str, name: Str, month: time.Month) -> MonthWord {
   (after, missing) = skip_shared_start(text, name)
-  word = text.first_bytes(text.size - after.size)
-  if word.is_empty() { return none }
-  if missing.is_empty() or word.char_count() >= shortest_abbreviation { word } else { none }
+  matched = text.first_bytes(text.size - after.size)
+  word = if after.get(0) is some('0'..='9') { matched.trim_end_chars(any_digit) } else { matched }
+  MonthWord { word, month, is_whole_name: missing.is_empty() and word.size == matched.size }
+}
+
+fn MonthWord.is_recognized(self) -> Bool {
+  not @word.is_empty() and (@is_whole_name or @word.char_count() >= shortest_abbreviation)
 }
 
 fn first_fit(fields: [Field], layouts: [List<Role>], profile: Profile) -> Date? {
