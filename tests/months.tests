@@ -25,6 +25,11 @@ pub const vietnamese_in_words: MonthNames = [
   "Tháng Tám", "Tháng Chín", "Tháng Mười", "Tháng Mười Một", "Tháng Mười Hai",
 ]
 
+pub const catalan: MonthNames = [
+  "de gener", "de febrer", "de març", "d’abril", "de maig", "de juny", "de juliol", "d’agost",
+  "de setembre", "d’octubre", "de novembre", "de desembre",
+]
+
 pub const languages: List<MonthNames> = [
   Profile.united_kingdom().month_names[0],
   Profile.france().month_names[0],
