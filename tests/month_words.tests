@@ -2,7 +2,8 @@
 
 import safecells { MonthNames, Profile, guard, predict, restore }
 import time
-import ./months { catalan, croatian, czech, languages, vietnamese, vietnamese_in_words }
+import unicode
+import ./months { catalan, croatian, czech, languages, last_days, vietnamese, vietnamese_in_words }
 
 fn with_months(take month_names: List<MonthNames>) -> Profile {
   Profile { ..Profile.united_kingdom(), month_names }
@@ -80,6 +81,74 @@ test "a month's whole name is that month, and makes no full date with just a day
       expect_guarded("2027{separator}{name}", profile, "the date 1 {month} 2027")
       expect_guarded("15{separator}{name}", profile, "the date 15 {month}")
       expect_left_alone("15{separator}{name}{separator}2027", profile, "15 {month} 2027")
+    }
+  }
+}
+
+// The months that a person could mean by the word, counted from 0.
+fn months_meant_by(word: Str, month_names: [MonthNames]) -> List<Int> {
+  wanted = unicode.lower(word)
+  var named = List<Int>(), started = List<Int>()
+  for names in month_names {
+    for index, name in names {
+      if unicode.lower(name) == wanted { named.push_unique(index) }
+      if unicode.lower(name).starts_with(wanted) { started.push_unique(index) }
+    }
+  }
+
+  if named.is_empty() { started } else { named }
+}
+
+test "a date is left alone just if its word can mean one month, and that month has the day" {
+  set_time_limit(120s)
+  (names, others) = (each(languages), each(languages))
+  profile = with_months(each([names, others], [others, names]))
+  for name in names {
+    for letters in 3..=name.char_count() {
+      word = name.first_chars(letters).trim()
+      meant = months_meant_by(word, profile.month_names)
+      for day in [5, 31] {
+        cell = "{day} {word} 2027"
+        if meant is [index] and day <= last_days[index] {
+          expect_left_alone(cell, profile, "{day} {time.month_names[index]} 2027")
+        } else {
+          safe = guard(cell, profile, :date)
+          expect (cell, safe.is_misfit, "{predict(safe.text, profile)}") == (cell, true, "text")
+        }
+      }
+    }
+  }
+}
+
+// With so few endings, one drawn name is often another's, or the start of it.
+table Ending | text: Str {
+  letter     | "a"
+  word       | " a"
+  dot        | "."
+  digit      | "1"
+  number     | " 1"
+}
+
+type Endings = List<Ending> where it.size <= 3
+
+test "whatever the months are called, a date that's left alone arrives as it was written" (
+  first: Endings,
+  second: Endings,
+) {
+  (one, other) = each((1, 2), (2, 1))
+  english = Profile.united_kingdom().month_names[0]
+  var profile = with_months([english, english])
+  name = "Xyz" + first.map(ending => ending.text).join("")
+  profile.month_names[1][one] = name
+  profile.month_names[0][other] = "Xyz" + second.map(ending => ending.text).join("")
+  profile.month_names = each(profile.month_names, profile.month_names.reversed())
+
+  expect guard("{name} 2027", profile, :date).is_misfit
+  for day in [1, 11, 31] {
+    for cell in ["{day} {name} 2027", "{name} {day}, 2027", "2027-{name}-{day}"] {
+      if not guard(cell, profile, :date).is_misfit {
+        expect_left_alone(cell, profile, "{day} {time.month_names[one]} 2027")
+      }
     }
   }
 }
