@@ -20,6 +20,7 @@
 15. A missing value is never reported as a misfit. It's a cell of a numeric or date column that's one of my marks, character for character.
 16. Listing my marks changes nothing for a cell that isn't one of them.
 17. A price that ends in a decimal mark and a dash never arrives as a negative number.
+18. A date that's left alone in my date column arrives in the one month that I wrote.
 
 ## Other rules
 - Invisible characters in front of a formula don't make it safe, in any number or order. They are Unicode's white space, control characters and default-ignorable ones, such as a byte-order mark or a zero-width space. A lone +, - or @ is text, and so is a lone ＋, － or ＠.

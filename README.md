@@ -74,6 +74,8 @@ So is an amount whose decimal point comes straight after a currency symbol that 
 
 Only a `:date` column leaves a date alone, and only a full one, with its day, its month and a four-digit year all written. It may have a time, if that's written with an hour under 24, and any minutes and seconds under 60. Its format may be lost, and so may parts of a second. Any other cell there, such as `3/4/27` or `2027-01-08 24:00`, gets the text and the rescue that it would in a text column.
 
+A date with a month's word is full only if the word settles that month, among all of the profile's languages. Either it's the whole name of that month and no other, or it's no month's whole name and starts the names of that month alone. So under France's profile `5 juil. 2027` is left alone, while `5 jui 2027` is guarded and is a misfit.
+
 The cells of a table's first `header_rows` rows are treated as in a text column. Positions count those rows too.
 
 ## How your values are written
@@ -171,6 +173,7 @@ No input makes the package panic, and `guard` always ends.
 - Which cells are numbers, dates, times and so on, apart from the plain numbers above. The rules follow how spreadsheets are commonly known to behave. **They haven't been compared with a running spreadsheet,** so try your profile on yours.
 - A number's predicted value, with its sign, exponent, percent sign, rounding and overflow. tests/amounts.tests compares that, and whether it's guarded, with exact arithmetic.
 - Which dates are full. tests/date_columns.tests writes drawn dates in each order, with and without each part, and with times on both sides of each limit.
+- That a date with no guard arrives in the one month that you wrote. tests/month_words.tests cuts every name short, in each pair of its languages, and draws names that start alike.
 - That a cell's meaning is the value that you wrote out. tests/meanings.tests writes dates and amounts in every notation, for every importer's order and marks.
 - That a price with a dash for its cents arrives as that price or is a misfit, wherever its symbol and spaces are, and likewise one such as `Rs.500`, with a dot after its symbol. tests/prices.tests writes drawn prices in each way.
 - Which group marks are stray, which of its harms a number's rescue names, and the values of dates and times.

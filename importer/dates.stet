@@ -25,7 +25,8 @@ pub Date is Shown {
   }
 }
 
-// It's full if its day, its month and a four-digit year were all written.
+// It's full if its day, its month and a four-digit year were all written, and a word for the month
+// can mean no other.
 pub data WrittenDate { date: Date, is_full: Bool }
 
 // A `short` field has one or two digits, and a `long` one has four.
@@ -62,20 +63,41 @@ pub fn read_date(text: Str, profile: Profile) -> WrittenDate? {
   (_, rest) = unicode.split_prefix_where(text, char => char.is_digit() or is_date_punctuation(char))
   if rest.is_empty() { return read_fields(text, none, profile) }
 
-  // A word may fit several months, and only some of them may have the day. A whole name comes ahead
-  // of any abbreviation.
-  var abbreviated: WrittenDate? = none
+  (written, named) = try read_with_month_word(text, rest, profile)
+  WrittenDate { ..written, is_full: written.is_full and named.settles_month(rest, profile) }
+}
+
+// A word may fit several months, and only some of them may have the day. A whole name comes ahead
+// of any abbreviation. `rest` is the text from the word on.
+fn read_with_month_word(text: Str, rest: Str, profile: Profile) -> (WrittenDate, MonthWord)? {
+  var abbreviated: (WrittenDate, MonthWord)? = none
   for names in profile.month_names {
     for index, name in names {
       named = word_at_start(rest, name, index + 1)
       if not named.is_recognized() { continue }
       written = read_fields(text, named, profile) else continue
-      if named.is_whole_name { return written }
-      abbreviated = abbreviated else written
+      if named.is_whole_name { return (written, named) }
+      abbreviated = abbreviated else (written, named)
     }
   }
 
   abbreviated
+}
+
+// Whether the word that `rest` starts with can mean no other month, in any of the profile's
+// languages. A whole name is only in doubt if it's another month's whole name too.
+fn MonthWord.settles_month(self, rest: Str, profile: Profile) -> Bool {
+  // A space or a dot that matched a longer name may just be what follows a shorter one.
+  (bare, _) = unicode.split_suffix_where(@word, is_date_punctuation)
+  for names in profile.month_names {
+    for index, name in names {
+      rival = word_at_start(rest, name, index + 1)
+      if rival.month == @month or rival.word.size < bare.size { continue }
+      if rival.is_whole_name or not @is_whole_name { return false }
+    }
+  }
+
+  true
 }
 
 fn read_fields(text: Str, month_word: MonthWord?, profile: Profile) -> WrittenDate? {
