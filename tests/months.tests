@@ -30,6 +30,11 @@ pub const catalan: MonthNames = [
   "de setembre", "d’octubre", "de novembre", "de desembre",
 ]
 
+pub const greek: MonthNames = [
+  "Ιανουαρίου", "Φεβρουαρίου", "Μαρτίου", "Απριλίου", "Μαΐου", "Ιουνίου", "Ιουλίου", "Αυγούστου",
+  "Σεπτεμβρίου", "Οκτωβρίου", "Νοεμβρίου", "Δεκεμβρίου",
+]
+
 pub const languages: List<MonthNames> = [
   Profile.united_kingdom().month_names[0],
   Profile.france().month_names[0],

@@ -1,8 +1,8 @@
 // Tries profiles that a caller writes, whose names and symbols aren't those of the four regions.
 
-import safecells { Profile, guard, predict }
+import safecells { Profile, guard, predict, restore }
 import unicode
-import ./months { languages, last_days }
+import ./months { greek, languages, last_days }
 
 const british = Profile.united_kingdom()
 
@@ -43,6 +43,37 @@ test "every name and word of a profile is recognized, in any case" {
       expect predict(written, Profile { ..british, error_words: [name] }) == :error_value
     }
   }
+}
+
+test "a Greek month is recognized in capitals, which drop their accents" {
+  profile = Profile { ..british, month_names: [greek] }
+  (cell, date) = each(
+    ("8 Μαρτίου 2027", "8 March 2027"),
+    ("8 ΜΑΡΤΙΟΥ 2027", "8 March 2027"),
+    ("8 ΜΑΪΟΥ 2027", "8 May 2027"),
+    ("8 ΜΑ\u{399}\u{308}\u{301}ΟΥ 2027", "8 May 2027"),
+  )
+  expect "{predict(cell, profile)}" == "the date {date}"
+  expect guard(cell, profile, :text).text == "'{cell}" and restore("'{cell}") == cell
+  safe = guard(cell, profile, :date)
+  expect safe.text == cell and not safe.is_misfit and restore(safe.text) == cell
+}
+
+test "a Greek truth word is recognized with an accent that the profile left out" {
+  safe = guard("αληθής", Profile { ..british, true_words: ["ΑΛΗΘΗΣ"] })
+  expect safe.rescue?.reading == :boolean(true) and restore(safe.text) == "αληθής"
+}
+
+test "a Greek accent doesn't make two letters an abbreviation" {
+  profile = Profile { ..british, month_names: [greek] }
+  expect predict(each("8 Μα 2027", "8 Μά 2027", "8 Μα\u{301} 2027"), profile) is :text(_)
+}
+
+test "other accents count, and so does a Greek breathing" {
+  cell = each("5 AOUT 2027", "5 fevrier 2027", "5 fe\u{301}vrier 2027", "5 ma\u{301}rs 2027")
+  expect predict(cell, Profile.france()) == :text(cell)
+  expect guard(cell, Profile.france(), :text).text == cell and restore(cell) == cell
+  expect predict("ἀληθής", Profile { ..british, true_words: ["ΑΛΗΘΗΣ"] }) is :text(_)
 }
 
 const symbols: List<Text> = ["$", "R$", "US$", "$U", "R", "Rs", "Rs.", "kr", "kr.", "€"]
