@@ -179,7 +179,7 @@ No input makes the package panic, and `guard` always ends.
 - Which group marks are stray, which of its harms a number's rescue names, and the values of dates and times.
 - That other negative numbers, such as `-1,234.50`, `-12345678901234567e-10` and `(5)`, are left alone in a numeric column.
 - That a numeric column leaves a grouped amount alone whenever it would without the marks, unless one is stray or a notation gives it another meaning. tests/groups.tests tries every split into up to five short groups, with and without Indian grouping.
-- That a profile's own months, words and currency symbols are recognized. tests/profiles.tests tries thirteen sets of months.
+- That a profile's own months, words and currency symbols are recognized. tests/profiles.tests tries fourteen sets of months.
 - The words of each explanation and misfit.
 
 tests/promises.tests also judges cells that are built from troublesome pieces, without the model's help, under the four regions' profiles and with their habits turned off.

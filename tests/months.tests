@@ -59,5 +59,6 @@ pub const languages: List<MonthNames> = [
   vietnamese,
   vietnamese_in_words,
   catalan,
+  greek,
   ["M01", "M02", "M03", "M04", "M05", "M06", "M07", "M08", "M09", "M10", "M11", "M12"],
 ]

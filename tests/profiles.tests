@@ -45,6 +45,34 @@ test "every name and word of a profile is recognized, in any case" {
   }
 }
 
+// The acute, the grave, the circumflex and the diaeresis.
+const greek_accents: List<Text> = ["\u{301}", "\u{300}", "\u{342}", "\u{308}"]
+
+test "every Greek letter matches itself with any accents or none" {
+  (first, last) = each((0x370, 0x3ff), (0x1f00, 0x1fff))
+  for code in first..=last {
+    letter = Char.of(u32(code)) else continue
+    if not unicode.is_letter(letter) or unicode.script(letter) is not :greek { continue }
+    var bare = unicode.nfd("{letter}")
+    for accent in greek_accents { bare = bare.replace(accent, "") }
+
+    composed: List<Text> = ["{letter}", unicode.nfc(bare), "{letter}\u{344}"]
+    decomposed: List<Text> = [unicode.nfd("{letter}"), bare, "{bare}\u{308}\u{301}"]
+    for listed in composed { expect_matches(listed, composed) }
+    for listed in decomposed { expect_matches(listed, decomposed) }
+  }
+}
+
+fn expect_matches(listed: Str, spellings: [Text]) {
+  var profile = Profile { ..british, true_words: ["Τ{listed}"], error_words: ["#{listed}!"] }
+  profile.month_names[0][2] = "Μ{listed}ρτίου"
+  for written in spellings + spellings.map(unicode.lower_simple) {
+    expect (listed, written, predict("τ{written}", profile)) == (listed, written, :boolean(true))
+    expect predict("#{written}!", profile) == :error_value
+    expect not guard("8 μ{written}ρ 2027", profile, :date).is_misfit
+  }
+}
+
 test "a Greek month is recognized in capitals, which drop their accents" {
   profile = Profile { ..british, month_names: [greek] }
   (cell, date) = each(
