@@ -38,6 +38,7 @@
 - A run of digits is never split between a month's name and a number.
 - A date that can be read with a month's whole name is read so, ahead of any abbreviation. Apart from that, a word that fits several months is predicted as the first of them that makes a date.
 - Turkish's i, İ, ı and I all match each other, under every profile.
+- A Greek letter's accent may be an acute, a grave or a circumflex, and doesn't count toward an abbreviation's three characters. A breathing or an iota subscript is no accent, so it has to match.
 - A byte-order mark at the start of a cell counts as white space that every importer trims.
 - White space around a full date is part of its format, as it is around an amount. An hour with AM or PM and no minutes, as in 2027-01-08 9 PM, is a time that a full date may have.
 - Only a cell with no characters is empty, so one of white space alone is a misfit in a numeric or date column, unless it's a mark for a missing value.

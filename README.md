@@ -119,6 +119,7 @@ An importer that shows the apostrophe and trims text would still take the space 
 - An importer that hides the apostrophe is taken to keep the rest, so `'007 ` gets no closing backtick there. One that trims first would lose the space.
 - Nothing is guarded inside a cell, so `a;=1+1` is left alone.
 - Full-width digits such as `００７`, and dates such as `2027年1月8日`, are taken for text and get no guard.
+- A profile's months, truth words and error words match in any case, and a Greek letter's accent and diaeresis make no difference, whether they're part of the letter or follow it. Other accents count, so under France's profile `5 AOUT 2027` is taken for text and gets no guard. If you want `AOUT` recognized, list it in another set of `month_names`.
 - Outside a date column, even `2027-01-08` is guarded. A date with a time zone, such as `2027-01-08T09:30:00Z`, is taken for text, and so is one before the profile's `earliest_year`.
 
 ## What's left to you
@@ -179,7 +180,7 @@ No input makes the package panic, and `guard` always ends.
 - Which group marks are stray, which of its harms a number's rescue names, and the values of dates and times.
 - That other negative numbers, such as `-1,234.50`, `-12345678901234567e-10` and `(5)`, are left alone in a numeric column.
 - That a numeric column leaves a grouped amount alone whenever it would without the marks, unless one is stray or a notation gives it another meaning. tests/groups.tests tries every split into up to five short groups, with and without Indian grouping.
-- That a profile's own months, words and currency symbols are recognized. tests/profiles.tests tries fourteen sets of months.
+- That a profile's own months, words and currency symbols are recognized. tests/profiles.tests tries fourteen sets of months, and every Greek letter with its accents and without.
 - The words of each explanation and misfit.
 
 tests/promises.tests also judges cells that are built from troublesome pieces, without the model's help, under the four regions' profiles and with their habits turned off.

@@ -5,7 +5,7 @@ import unicode
 pub fn has_only_digits(text: Str) -> Bool { text.bytes.all(byte => byte.is_digit()) }
 
 // A mark, such as an accent or a vowel sign, is part of the character before it.
-fn is_mark(char: Char) -> Bool {
+pub fn is_mark(char: Char) -> Bool {
   unicode.category(char) is :nonspacing_mark | :spacing_mark | :enclosing_mark
 }
 
@@ -28,26 +28,6 @@ pub fn trim_gaps(text: Str) -> Str {
   (inner, _) = unicode.split_suffix_where(rest, is_gap)
   prove every byte in before.bytes { byte is ' ' | 128..=255 }
   inner
-}
-
-// Returns what's left of each after the start that they share, in any case.
-pub fn skip_shared_start(text: Str, word: Str) -> (Str, Str) {
-  var text_left = text, word_left = word
-  loop {
-    decreases word_left.size
-
-    var next_text = text_left, next_word = word_left
-    (some(char), some(wanted)) = (next_text.next_char(), next_word.next_char()) else break
-    if caseless(char) != caseless(wanted) { break }
-    (text_left, word_left) = (next_text, next_word)
-  }
-
-  (text_left, word_left)
-}
-
-// Unicode's folding leaves out Turkish, which pairs i with İ, and ı with I.
-fn caseless(char: Char) -> Char {
-  if char is 'İ' | 'ı' { 'i' } else { unicode.fold_char(char) }
 }
 
 // White space, a control, or one that takes no room, such as a byte-order mark or a direction mark.

@@ -2,7 +2,8 @@
 
 import time
 import unicode
-import ./characters { is_gap, skip_shared_start, trim_gaps }
+import ./characters { is_gap, trim_gaps }
+import ./names { has_letters, skip_shared_start }
 import ./profile { DateOrder, Profile }
 
 // A year of one or two digits falls in the hundred years that start here.
@@ -70,14 +71,19 @@ pub fn read_date(text: Str, profile: Profile) -> WrittenDate? {
 // A word may fit several months, and only some of them may have the day. A whole name comes ahead
 // of any abbreviation. `rest` is the text from the word on.
 fn read_with_month_word(text: Str, rest: Str, profile: Profile) -> (WrittenDate, MonthWord)? {
+  claim if result is some((written, _)) and written.is_full { written.date.year is not none }
+
   var abbreviated: (WrittenDate, MonthWord)? = none
   for names in profile.month_names {
     for index, name in names {
       named = word_at_start(rest, name, index + 1)
-      if not named.is_recognized() { continue }
+      if not named.is_recognized() or (abbreviated is not none and not named.is_whole_name) {
+        continue
+      }
+
       written = read_fields(text, named, profile) else continue
       if named.is_whole_name { return (written, named) }
-      abbreviated = abbreviated else (written, named)
+      abbreviated = (written, named)
     }
   }
 
@@ -91,8 +97,9 @@ fn MonthWord.settles_month(self, rest: Str, profile: Profile) -> Bool {
   (bare, _) = unicode.split_suffix_where(@word, is_date_punctuation)
   for names in profile.month_names {
     for index, name in names {
+      if index + 1 == @month { continue }
       rival = word_at_start(rest, name, index + 1)
-      if rival.month == @month or rival.word.size < bare.size { continue }
+      if rival.word.size < bare.size { continue }
       if rival.is_whole_name or not @is_whole_name { return false }
     }
   }
@@ -177,7 +184,7 @@ fn word_at_start(text: Str, name: Str, month: time.Month) -> MonthWord {
 }
 
 fn MonthWord.is_recognized(self) -> Bool {
-  not @word.is_empty() and (@is_whole_name or @word.char_count() >= shortest_abbreviation)
+  not @word.is_empty() and (@is_whole_name or has_letters(@word, shortest_abbreviation))
 }
 
 fn first_fit(fields: [Field], layouts: [List<Role>], profile: Profile) -> Date? {

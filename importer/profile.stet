@@ -53,7 +53,8 @@ pub data Profile {
   dots_separate_dates: Bool = true,
 
   // A set of names for each language. A name matches in any case, and so do its first three or more
-  // characters. It may have spaces, dots or digits in it, but has to start with a letter.
+  // characters. It may have spaces, dots or digits in it, but has to start with a letter. Here
+  // and in the words below, a Greek letter's accent and diaeresis make no difference.
   month_names: List<MonthNames> = [english_months],
 
   // Four digits that are less than this aren't taken for a year.

@@ -1,7 +1,8 @@
 // Works out what an importer makes of a cell.
 
-import ./characters { skip_invisible, skip_shared_start }
+import ./characters { skip_invisible }
 import ./dates { Date, read_date }
+import ./names { skip_shared_start }
 import ./numbers { Number, read_number }
 import ./numerals { is_mixed_fraction }
 import ./profile { Profile }
