@@ -1,6 +1,6 @@
 # Notes
 ## Open questions
-- **Should a missing value go out with no guard even if it would suffer?** The ticket on missing values says that a mark may be any text, and gets no guard. But `=NA()` would run (rule 1), `'-` would be restored as `-` (rule 3), `#N/A`, `FALSE` and a mark with white space around it wouldn't arrive as the text that was written (rule 6), and nor would `0` in a date column (rules 6 and 11). Those rules win, so such a mark keeps the guard and the rescue that it would get if it weren't listed. It's still no misfit.
+None.
 
 ## Rules that must always hold
 1. Nothing that I export runs as a formula under my profile. Under any profile, none of it starts with = or ＝, even behind invisible characters.
@@ -42,6 +42,6 @@
 - A byte-order mark at the start of a cell counts as white space that every importer trims.
 - White space around a full date is part of its format, as it is around an amount. An hour with AM or PM and no minutes, as in 2027-01-08 9 PM, is a time that a full date may have.
 - Only a cell with no characters is empty, so one of white space alone is a misfit in a numeric or date column, unless it's a mark for a missing value.
-- A missing value goes out as it was written, with no rescue, unless that would break a rule above. So a mark such as -999 is left alone in a numeric column, and arrives as that number.
+- A missing value goes out as it was written, with no rescue, unless it would suffer. One that would, such as =NA() or FALSE, keeps its guard and its rescue. A mark such as -999 is left alone in a numeric column, and arrives as that number.
 - Every cell of a header row is treated as text, even one past the last column that I declared.
 - A cell that starts with an apostrophe is guarded under every profile, so that restoring needs no profile.
