@@ -79,43 +79,40 @@ fn parse_amount(text: Str, profile: Profile) -> Numeral? {
   claim if result is some(numeral) and is_round_price(text, profile) { numeral.has_dash_for_cents }
 
   (outer_sign, with_unit) = cut_amount_sign(text, profile)
-  (is_percentage, inner) = cut_unit(trim_gaps(with_unit), profile)
+  trimmed = trim_gaps(with_unit)
+  (is_percentage, inner) = cut_unit(trimmed, profile)
   (inner_sign, unsigned) = cut_amount_sign(trim_gaps(inner), profile)
+  bare = trim_gaps(unsigned)
   if outer_sign is not none and inner_sign is not none { return none }
 
   prove if is_percentage { with_unit.has('%') }
   prove if is_percentage { text.has('%') }
-  prove is_around(text, trim_gaps(unsigned), profile) by {
-    around_is_transitive(text, with_unit, trim_gaps(with_unit), profile)
-    around_is_transitive(text, trim_gaps(with_unit), inner, profile)
+  prove is_around(text, bare, profile) by {
+    around_is_transitive(text, with_unit, trimmed, profile)
+    around_is_transitive(text, trimmed, inner, profile)
     around_is_transitive(text, inner, trim_gaps(inner), profile)
     around_is_transitive(text, trim_gaps(inner), unsigned, profile)
-    around_is_transitive(text, unsigned, trim_gaps(unsigned), profile)
+    around_is_transitive(text, unsigned, bare, profile)
   }
 
+  // Nothing but its dash comes off the end of a round price, since no symbol fits there.
   spec last = if profile.reads_accounting_negatives { profile.decimal_mark.byte } else { '-' }
-  prove if is_round_price(text, profile) {
-    trim_gaps(unsigned).is_empty() or trim_gaps(unsigned).bytes.last() == last
-  } by {
+  prove if is_round_price(text, profile) { bare.is_empty() or bare.bytes.last() == last } by {
     prove with_unit.bytes.last() == last
-    prove trim_gaps(with_unit).bytes.last() == last
-    prove with_unit.ends_with(trim_gaps(with_unit))
+    prove trimmed.bytes.last() == last
+    prove with_unit.ends_with(trimmed)
     prove every symbol in profile.currency_symbols {
-      symbol.is_empty() or not with_unit.ends_with(symbol)
+      symbol.is_empty() or not trimmed.ends_with(symbol)
     }
 
-    prove every symbol in profile.currency_symbols {
-      symbol.is_empty() or not trim_gaps(with_unit).ends_with(symbol)
-    }
-
-    prove trim_gaps(with_unit).ends_with(inner)
+    prove trimmed.ends_with(inner)
     prove inner.is_empty() or trim_gaps(inner).bytes.last() == last
   }
 
-  var numeral = try parse_unsigned(trim_gaps(unsigned), outer_sign else inner_sign, profile)
+  var numeral = try parse_unsigned(bare, outer_sign else inner_sign, profile)
   numeral.is_percentage = is_percentage
   numeral.has_dot_after_letter = inner.starts_with(".")
-    and trim_gaps(with_unit).strip_suffix(inner) is some(symbol)
+    and trimmed.strip_suffix(inner) is some(symbol)
     and ends_in_letter(symbol)
   numeral
 }
