@@ -86,7 +86,6 @@ fn parse_amount(text: Str, profile: Profile) -> Numeral? {
   if outer_sign is not none and inner_sign is not none { return none }
 
   prove if is_percentage { with_unit.has('%') }
-  prove if is_percentage { text.has('%') }
   prove is_around(text, bare, profile) by {
     around_is_transitive(text, with_unit, trimmed, profile)
     around_is_transitive(text, trimmed, inner, profile)
@@ -101,10 +100,6 @@ fn parse_amount(text: Str, profile: Profile) -> Numeral? {
     prove with_unit.bytes.last() == last
     prove trimmed.bytes.last() == last
     prove with_unit.ends_with(trimmed)
-    prove every symbol in profile.currency_symbols {
-      symbol.is_empty() or not trimmed.ends_with(symbol)
-    }
-
     prove trimmed.ends_with(inner)
     prove inner.is_empty() or trim_gaps(inner).bytes.last() == last
   }
