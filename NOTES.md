@@ -1,6 +1,6 @@
 # Notes
 ## Open questions
-None.
+- **Is `20 Fr.-` a round price?** Its dot belongs to the symbol `Fr.`, and its digits don't end in the decimal mark, so a numeric column leaves it alone as -20 (rule 4). Someone who writes it for 20 francs would want it guarded (rule 17).
 
 ## Rules that must always hold
 1. Nothing that I export runs as a formula under my profile. Under any profile, none of it starts with = or ＝, even behind invisible characters.
@@ -30,7 +30,6 @@ None.
 - Every digit that would be printed counts toward "a long number", even the zeros of 0.00000000001 and the exponent of 1.234567891E+25.
 - An importer isn't trusted to keep a number's format, so 1,234, $5, 50% and 5E-30 are guarded outside a numeric column.
 - A group mark counts wherever three or more digits follow it, and in exact Indian groups if the profile reads those. A mix such as 1,23,456,789 is no number. If a mark is out of place, as in -3.14159 under a decimal comma, the cell is guarded even in a numeric column.
-- The dot that ends a currency symbol is no decimal mark, so with Fr. listed, 20 Fr.- is a real -20.
 - A currency symbol ends in a letter even if an accent or a vowel sign follows that letter, so रु.500 is guarded as Rs.500 is. A decimal comma after a symbol, as in kr,50, is a real one.
 - Text that could be a number or a date is a number. A year of one or two digits is from 1930 to 2029, and 29 February with no year is a date.
 - A mixed fraction such as 1 1/2 is guarded in every column. A truth value is left alone only in a general one, and only if it's written just as it would be shown: as the first of the profile's words for it, in capitals.

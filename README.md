@@ -152,7 +152,7 @@ These hold for every cell, profile and notation. The claims are in proved.stet, 
 - A truth value is in a general column, and is written as the first of the profile's words for it, in capitals.
 - A number in a general column is only digits, a decimal mark and a minus. It's written exactly as its predicted value, and fits the shown width. It has no leading zero, and all its significant digits fit the precision.
 - A number in a numeric column loses no whole digit for lack of precision. A digit counts as whole only if it's before the decimal mark both as written and after any exponent or `%`, even a `%` inside a currency symbol. Other digits may be rounded away, as in `4.111111111111111E+15`, which arrives as 4111111111111110. The model found the number neither too large nor too small to hold, and found no stray group mark.
-- A cell that ends in the profile's decimal mark and a dash, such as `500,-`, is never read as a number, unless the mark or the dash is the end of a currency symbol. With anything between or after them, as in `500,- €`, that's only tested.
+- A cell that ends in the profile's decimal mark and a dash, such as `500,-`, never arrives as a number, unless the mark or the dash is the end of a currency symbol, as in `20 Fr.-`. With a space or a symbol between or after them, as in `500,- €`, that's only tested.
 - Whatever the model says, a cell that's all digits is guarded if it has more significant digits than the precision, or a leading zero outside a numeric column.
 
 **Meanings and misfits**
