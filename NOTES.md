@@ -1,26 +1,15 @@
 # Notes
-## Open questions
-- **Is `20 Fr.-` a round price?** Its dot belongs to the symbol `Fr.`, and its digits don't end in the decimal mark, so a numeric column leaves it alone as -20 (rule 4). Someone who writes it for 20 francs would want it guarded (rule 17).
-
 ## Rules that must always hold
 1. Nothing that I export runs as a formula under my profile. Under any profile, none of it starts with = or ＝, even behind invisible characters.
 2. A guarded cell arrives as text, with every one of its characters.
 3. Removing the guards gives me back exactly what I had, even if it already looked guarded.
-4. The negative numbers in my numeric column are left alone, unless the importer can't hold them, or wouldn't read them as I meant them.
+4. The negative numbers in my numeric column are left alone, unless the importer can't hold them, or wouldn't read them as I meant them. Grouping an amount as my profile says makes no difference to that, whatever its sign, unless a group mark is stray.
 5. Text that the importer would leave as it is gets no guard, unless it looks guarded.
-6. A cell that gets no guard arrives as I wrote it, or as the number that I meant in a numeric column, or as the full date that I meant in a date column.
-7. I'm told the reason for every guard.
-8. No rescue's words show a predicted number of twelve or more digits.
-9. An amount that's grouped as my profile says is left alone in a numeric column whenever the same amount without its group marks would be, unless a mark is stray, or the importer wouldn't read it as I meant it.
-10. Below the headers, each cell of my numeric and date columns is empty, or arrives as the number or date that I meant, or is reported as a misfit. Exactly one of those is true. A missing value counts as empty, and as nothing else.
-11. A full date in my date column is left alone if the importer would read it as I meant it. A cell there that isn't a full date fares as in a text column.
-12. How my values are written changes nothing in a general or text column, nor the reason for a guard that a cell would get anyway.
-13. A header's cells fare as in a text column, and are never misfits.
-14. A misfit's words never quote its cell, and being a misfit is no reason for a guard.
-15. A missing value is never reported as a misfit. It's a cell of a numeric or date column that's one of my marks, character for character.
-16. Listing my marks changes nothing for a cell that isn't one of them.
-17. A price that ends in a decimal mark and a dash never arrives as a negative number.
-18. A date that's left alone in my date column arrives in the one month that I wrote.
+6. A cell with no guard arrives as I wrote it, or as the number that I meant in a numeric column, or as the full date that I meant in a date column, in the one month that I wrote. Every full date there that would arrive so is left alone. Below the headers, each cell of those columns is exactly one of three things: empty or a missing value, a value that arrives as I meant it, or a reported misfit.
+7. A header's cells fare as in a text column, and are never misfits.
+8. I'm told the reason for every guard.
+9. A rescue's words never show a predicted number of twelve or more digits, and a misfit's words never quote its cell.
+10. A price whose digits end in the decimal mark, with a dash after them, never arrives as a negative number. The dot in 20 Fr.- belongs to the symbol, so that cell is left alone, as -20.
 
 ## Other rules
 - Invisible characters in front of a formula don't make it safe, in any number or order. They are Unicode's white space, control characters and default-ignorable ones, such as a byte-order mark or a zero-width space. A lone +, - or @ is text, and so is a lone ＋, － or ＠.
