@@ -1,4 +1,4 @@
-const usual = Profile { date_order: :month_day_year, decimal_mark: :point }
+import ./tests/helpers { american, british, french, german, regions, usual }
 
 const paddings: List<Text> = [
   "",
@@ -36,7 +36,7 @@ test "an importer may only run what starts with an equals sign" {
 
 test "a full-width formula is guarded" {
   cell = each("＝1+1", "＝", "\u{3000}＝1+1", "＋A1", "＠SUM(A1)", "－5")
-  safe = guard(cell, Profile.united_states(), each(Column.all))
+  safe = guard(cell, american, each(Column.all))
   expect safe.text == "'{cell}" and restore(safe.text) == cell
   expect safe.rescue is some(rescue)
     and "{rescue}" == "would be read as a formula, and the importer would run it"
@@ -44,11 +44,11 @@ test "a full-width formula is guarded" {
 
 test "a full-width sign is text if it's alone, or isn't at the front" {
   cell = each("－", "＋", "＠", "a＝1", "5－", "$－5", "1e＋5")
-  expect guard(cell, Profile.united_states()).text == cell and restore(cell) == cell
+  expect guard(cell, american).text == cell and restore(cell) == cell
 }
 
 test "an importer may only run what starts with a full-width equals sign" {
-  profile = Profile { ..Profile.united_states(), signs_start_formulas: false }
+  profile = Profile { ..american, signs_start_formulas: false }
   cell = each("＋A1", "－5", "＠SUM(A1)")
   expect predict(cell, profile) == :text(cell)
   expect guard(cell, profile).text == cell and restore(cell) == cell
@@ -224,7 +224,7 @@ test "a number loses its padding even where text doesn't" {
 expect columns_that_guard(each("-1,234.50", "-$5", "(5.00)", "-12%")) == [:general, :text, :date]
 expect columns_that_guard("-3,14159") == Column.all
 
-const indian = Profile { ..Profile.united_states(), reads_indian_grouping: true }
+const with_indian_groups = Profile { ..american, reads_indian_grouping: true }
 
 test "a numeric column leaves an Indian ledger's refunds alone" {
   (cell, value) = each(
@@ -232,26 +232,26 @@ test "a numeric column leaves an Indian ledger's refunds alone" {
     ("(12,34,56,789)", "-123456789"),
     ("-1,234,567", "-1234567"),
   )
-  expect guard(cell, indian, :numeric).text == cell and restore(cell) == cell
-  expect "{predict(cell, indian)}" == "the number {value}"
+  expect guard(cell, with_indian_groups, :numeric).text == cell and restore(cell) == cell
+  expect "{predict(cell, with_indian_groups)}" == "the number {value}"
 }
 
 test "groups that are nearly Indian are guarded" {
   (cell, harm) =
     each(("-12,34", Harm.executed), ("-1,23,456,789", :executed), ("01,23,456", :mark_misread))
-  safe = guard(cell, indian, :numeric)
+  safe = guard(cell, with_indian_groups, :numeric)
   expect safe.rescue?.harm == harm and restore(safe.text) == cell
 }
 
 test "Indian groups are only a number where the profile says so" {
-  safe = guard("1,23,456", indian)
+  safe = guard("1,23,456", with_indian_groups)
   expect restore(safe.text) == "1,23,456"
   expect safe.rescue is some(rescue)
     and "{rescue}"
       == "would be read as the number 123456, and the way that it was written would be lost"
-  expect predict("1,23,456", Profile.united_states()) == :text("1,23,456")
-  expect guard("1,23,456", Profile.united_states()).text == "1,23,456"
-  expect guard("-1,23,456.50", Profile.united_states(), :numeric).rescue?.reading == :formula
+  expect predict("1,23,456", american) == :text("1,23,456")
+  expect guard("1,23,456", american).text == "1,23,456"
+  expect guard("-1,23,456.50", american, :numeric).rescue?.reading == :formula
   expect not usual.reads_indian_grouping
   expect regions_that_guard(each("-1,23,456", "-1.23.456", "-1 23 456"), :numeric) == "US UK DE FR"
 }
@@ -310,13 +310,6 @@ test "the name of an error is guarded" {
   expect columns_that_guard(each("N/A", "#1", "#hashtag")) == []
 }
 
-const regions: List<(Text, Profile)> = [
-  ("US", Profile.united_states()),
-  ("UK", Profile.united_kingdom()),
-  ("DE", Profile.germany()),
-  ("FR", Profile.france()),
-]
-
 fn regions_that_guard(cell: Str, column: Column = :general) -> Text {
   regions
     .filter(((_, profile)) => guard(cell, profile, column).text != cell)
@@ -336,15 +329,12 @@ test "each region has its own dangers" {
 test "each region knows all of its months" {
   (profile, names) = each(
     (
-      Profile.united_kingdom(),
+      british,
       "january february march april may june july august september october november december",
     ),
+    (german, "januar februar märz april mai juni juli august september oktober november dezember"),
     (
-      Profile.germany(),
-      "januar februar märz april mai juni juli august september oktober november dezember",
-    ),
-    (
-      Profile.france(),
+      french,
       "janvier février mars avril mai juin juillet août septembre octobre novembre décembre",
     ),
   )
@@ -354,7 +344,7 @@ test "each region knows all of its months" {
 }
 
 test "an abbreviation that fits two months is a date if either has that day" {
-  expect "{predict("31 jui 2027", Profile.france())}" == "the date 31 July 2027"
+  expect "{predict("31 jui 2027", french)}" == "the date 31 July 2027"
 
   var finnish = usual.month_names[0]
   (finnish[2], finnish[10]) = ("maaliskuu", "marraskuu")

@@ -1,8 +1,8 @@
-const american = Profile { date_order: :month_day_year, decimal_mark: :point }
+import ../tests/helpers { usual }
 
-fn in_order(date_order: DateOrder) -> Profile { Profile { ..american, date_order } }
+fn in_order(date_order: DateOrder) -> Profile { Profile { ..usual, date_order } }
 
-fn shown(text: Str, profile: Profile = american) -> Text? {
+fn shown(text: Str, profile: Profile = usual) -> Text? {
   read_date(text, profile).map(written => "{written.date}")
 }
 
@@ -51,22 +51,22 @@ test "a number after a month's name is a year where days come first" {
 }
 
 test "the profile says which months have names" {
-  var names = american.month_names[0]
+  var names = usual.month_names[0]
   names[2] = "März"
-  expect shown("1. MÄRZ", Profile { ..american, month_names: [names] }) == "1 March"
+  expect shown("1. MÄRZ", Profile { ..usual, month_names: [names] }) == "1 March"
   expect shown("1. MÄRZ") is none
-  expect shown("MARCH1", Profile { ..american, month_names: [] }) is none
+  expect shown("MARCH1", Profile { ..usual, month_names: [] }) is none
 }
 
 test "the profile says whether dots separate dates" {
   text = each("1.2.3", "1.2.", "1/2.")
   expect shown(text) is not none
-  expect shown(text, Profile { ..american, dots_separate_dates: false }) is none
+  expect shown(text, Profile { ..usual, dots_separate_dates: false }) is none
 }
 
 expect shown("1900-01-01") == "1 January 1900"
 expect shown("1899-12-31") is none
-expect shown("1899-12-31", Profile { ..american, earliest_year: 1583 }) == "31 December 1899"
+expect shown("1899-12-31", Profile { ..usual, earliest_year: 1583 }) == "31 December 1899"
 
 expect shown("2/29") == "29 February"
 expect shown("2028-02-29") == "29 February 2028"

@@ -1,4 +1,4 @@
-const usual = Profile { date_order: :month_day_year, decimal_mark: :point }
+import ../tests/helpers { usual }
 
 fn outcome(text: Str, profile: Profile = usual) -> (Text, Harm?) {
   number = read_number(text, profile) else panic("it wasn't read as a number")

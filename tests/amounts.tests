@@ -3,6 +3,7 @@
 
 import big { Nat }
 import safecells { Column, Profile, guard, predict }
+import ./helpers { american, british, french, german }
 
 // A run is one to eight of a digit. These digits decide how a number is rounded.
 data Run { digit: Digit, length: Length }
@@ -25,12 +26,12 @@ table Form         | before: Str | after: Str | is_negative: Bool | shift: Int {
   minus_at_the_end | ""          | "-"        | true              | 0
 }
 
-table Marks | group: Str | profile: Profile {
-  ungrouped | ""         | Profile.united_kingdom()
-  american  | ","        | Profile.united_states()
-  german    | "."        | Profile.germany()
-  french    | "\u{202f}" | Profile.france()
-  indian    | ","        | Profile { ..Profile.united_kingdom(), reads_indian_grouping: true }
+table Marks     | group: Str | profile: Profile {
+  ungrouped     | ""         | british
+  commas        | ","        | american
+  points        | "."        | german
+  spaces        | "\u{202f}" | french
+  indian_commas | ","        | Profile { ..british, reads_indian_grouping: true }
 }
 
 // Values are counted in units of 1E-400, so that they're all whole.
@@ -63,7 +64,9 @@ fn rounded(number: Nat, precision: Int) -> Nat {
 fn grouped(digits: Str, marks: Marks, last_size: Int = 3) -> Text {
   if digits.size <= last_size or digits.starts_with("0") { return digits }
   at = digits.size - last_size
-  grouped(digits[..at], marks, if marks is :indian { 2 } else { 3 }) + marks.group + digits[at..]
+  grouped(digits[..at], marks, if marks is :indian_commas { 2 } else { 3 })
+    + marks.group
+    + digits[at..]
 }
 
 fn digits_of(runs: [Run]) -> Text { runs.map(run => "{run.digit}".repeat(run.length)).join("") }
@@ -151,7 +154,7 @@ test "so does every number of four digits, wherever its point is" {
   for picks in 0..256 {
     digits = [64, 16, 4, 1].map(place => ["0", "4", "5", "9"][picks / place % 4]).join("")
     for point in 0..=4 {
-      expect_its_number(digits[..point], digits[point..], exponent, form, :american, 2)
+      expect_its_number(digits[..point], digits[point..], exponent, form, :commas, 2)
     }
   }
 }

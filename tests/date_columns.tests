@@ -2,8 +2,7 @@
 
 import safecells { Column, DateOrder, Profile, guard, predict, restore }
 import time
-
-const american = Profile.united_states()
+import ./helpers { american, german }
 
 fn expect_left_alone(cell: Str, profile: Profile = american) {
   safe = guard(cell, profile, :date)
@@ -34,7 +33,7 @@ test "a date column leaves a full date alone" {
       "",
     )
   )
-  expect_left_alone("08.01.2027", Profile.germany())
+  expect_left_alone("08.01.2027", german)
 }
 
 expect guard("2027-01-08", american, each(Column.general, :text, :numeric)).text == "'2027-01-08"

@@ -1,14 +1,13 @@
 // Tries every way to split a whole part into a few short groups, with each kind of group mark.
 
 import safecells { Profile, guard, predict }
-
-const american = Profile.united_states()
+import ./helpers { american, french, german }
 
 table Mark       | text: Str  | profile: Profile {
   comma          | ","        | american
-  point          | "."        | Profile.germany()
-  space          | " "        | Profile.france()
-  no_break_space | "\u{202f}" | Profile.france()
+  point          | "."        | german
+  space          | " "        | french
+  no_break_space | "\u{202f}" | french
   apostrophe     | "'"        | Profile { ..american, group_mark: :apostrophe }
   curly          | "’"        | Profile { ..american, group_mark: :apostrophe }
 }

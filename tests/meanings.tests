@@ -3,9 +3,8 @@
 import safecells {
   Column, DateOrder, DecimalMark, GroupMark, Notation, Profile, guard, predict, restore,
 }
+import ./helpers { american, french, german }
 
-const american = Profile.united_states()
-const german = Profile.germany()
 const day_first = Notation { date_order: :day_month_year }
 const with_point = Notation { decimal_mark: :point }
 
@@ -61,8 +60,8 @@ test "general and text columns take no notice of how values are written" {
 
 test "a group mark that's left out is the profile's" {
   opposite = Notation { ..with_point, group_mark: :opposite }
-  expect reason("-1 234", Profile.france(), :numeric, with_point) is none
-  expect reason("-1 234", Profile.france(), :numeric, opposite) == not_meant("the number -1234")
+  expect reason("-1 234", french, :numeric, with_point) is none
+  expect reason("-1 234", french, :numeric, opposite) == not_meant("the number -1234")
 }
 
 // The rest start from a value and write it out, so they know what was meant without the package.

@@ -1,7 +1,6 @@
 import safecells { Column, Misfit, Notation, Profile, guard, guard_rows, restore_rows }
+import ./helpers { american, german }
 
-const american = Profile.united_states()
-const german = Profile.germany()
 const american_notation = Notation { date_order: :month_day_year, decimal_mark: :point }
 
 test "text is a misfit in a numeric or date column, whether it's guarded or not" {

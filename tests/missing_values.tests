@@ -1,7 +1,6 @@
 import safecells { Column, Harm, Notation, Profile, guard, guard_rows, restore, restore_rows }
+import ./helpers { american, german }
 
-const american = Profile.united_states()
-const german = Profile.germany()
 const mine = Notation { missing_marks: ["NULL", "n/a"] }
 
 // Returns the words of the cell's rescue, if it has one, and whether it's a misfit.

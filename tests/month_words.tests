@@ -3,10 +3,9 @@
 import safecells { MonthNames, Profile, guard, predict, restore }
 import time
 import unicode
-import ./months { catalan, croatian, czech, languages, last_days, vietnamese, vietnamese_in_words }
-
-fn with_months(take month_names: List<MonthNames>) -> Profile {
-  Profile { ..Profile.united_kingdom(), month_names }
+import ./helpers {
+  british, catalan, croatian, czech, french, german, languages, last_days, vietnamese,
+  vietnamese_in_words, with_months,
 }
 
 fn expect_left_alone(cell: Str, profile: Profile, date: Str) {
@@ -60,14 +59,13 @@ test "a name that two languages give to different months makes no full date" {
 }
 
 test "an abbreviation makes a full date only if it fits one month" {
-  french = Profile.france()
   expect_guarded("5 jui 2027", french, "the date 5 June 2027")
   expect_guarded("31 jui 2027", french, "the date 31 July 2027")
   expect_guarded("5 jui 2027 09:30", french, "the time 9:30:00 on 5 June 2027")
   expect_left_alone("5 juin 2027", french, "5 June 2027")
   expect_left_alone("5 juil. 2027", french, "5 July 2027")
-  expect_left_alone(each("5 Jan 2027", "5 Janu 2027"), Profile.germany(), "5 January 2027")
-  expect_left_alone("5 Mrz 2027", Profile.germany(), "5 March 2027")
+  expect_left_alone(each("5 Jan 2027", "5 Janu 2027"), german, "5 January 2027")
+  expect_left_alone("5 Mrz 2027", german, "5 March 2027")
 }
 
 test "a month's whole name is that month, and makes no full date with just a day or a year" {
@@ -136,7 +134,7 @@ test "whatever the months are called, a date that's left alone arrives as it was
   second: Endings,
 ) {
   (one, other) = each((1, 2), (2, 1))
-  english = Profile.united_kingdom().month_names[0]
+  english = british.month_names[0]
   var profile = with_months([english, english])
   name = "Xyz" + first.map(ending => ending.text).join("")
   profile.month_names[1][one] = name

@@ -1,8 +1,7 @@
 // Tries prices as people write them, whose dashes and dots an importer takes for something else.
 
 import safecells { Column, Profile, guard, predict, restore }
-
-const german = Profile.germany()
+import ./helpers { british, french, german }
 
 const swiss = Profile {
   ..german,
@@ -11,7 +10,7 @@ const swiss = Profile {
   currency_symbols: ["Fr.", "CHF"],
 }
 
-const indian = Profile { ..Profile.united_kingdom(), currency_symbols: ["Rs", "$"] }
+const with_rupees = Profile { ..british, currency_symbols: ["Rs", "$"] }
 
 const for_its_dash = "its dash would be taken for a minus"
 const for_its_dot = "the dot after its currency symbol would be taken for a decimal point"
@@ -67,22 +66,26 @@ test "only a number that can't be held, or has a stray mark, has a worse harm th
 }
 
 test "an amount is guarded for the dot after its symbol's last letter" {
-  expect_guarded(each("Rs.500", " +Rs.50 "), indian, "0.5", for_its_dot)
-  expect_guarded(each("-Rs.500", "(Rs.500)", "Rs.500-"), indian, "-0.5", for_its_dot)
-  expect_guarded("Rs.126", Profile { ..indian, precision: 2 }, "0.13", for_its_dot)
+  expect_guarded(each("Rs.500", " +Rs.50 "), with_rupees, "0.5", for_its_dot)
+  expect_guarded(each("-Rs.500", "(Rs.500)", "Rs.500-"), with_rupees, "-0.5", for_its_dot)
+  expect_guarded("Rs.126", Profile { ..with_rupees, precision: 2 }, "0.13", for_its_dot)
 }
 
 test "any other decimal mark is a real one" {
-  expect_left_alone("Rs500", indian, "500")
-  expect_left_alone(each("Rs 0.5", "Rs0.5", "Rs .5", "Rs+.5", ".5Rs", "$.50"), indian, "0.5")
-  expect_left_alone("Rs.500", Profile { ..indian, currency_symbols: ["Rs", "$", "Rs."] }, "500")
-  expect_left_alone("R$.50", Profile { ..indian, currency_symbols: ["R", "R$"] }, "0.5")
-  expect_left_alone("Rs,50", Profile { ..indian, decimal_mark: :comma }, "0.5")
+  expect_left_alone("Rs500", with_rupees, "500")
+  expect_left_alone(each("Rs 0.5", "Rs0.5", "Rs .5", "Rs+.5", ".5Rs", "$.50"), with_rupees, "0.5")
+  expect_left_alone(
+    "Rs.500",
+    Profile { ..with_rupees, currency_symbols: ["Rs", "$", "Rs."] },
+    "500",
+  )
+  expect_left_alone("R$.50", Profile { ..with_rupees, currency_symbols: ["R", "R$"] }, "0.5")
+  expect_left_alone("Rs,50", Profile { ..with_rupees, decimal_mark: :comma }, "0.5")
 }
 
 test "a number that can't be held has a worse harm than its dot" {
-  expect guard("Rs.5e400", indian).rescue?.harm == :overflowed
-  expect guard("Rs.5e-400", indian).rescue?.harm == :underflowed
+  expect guard("Rs.5e400", with_rupees).rescue?.harm == :overflowed
+  expect guard("Rs.5e-400", with_rupees).rescue?.harm == :underflowed
 }
 
 // The rest start from a price and write it out, so they know what was meant without the package.
@@ -94,7 +97,7 @@ fn expect_its_value_or_a_misfit(cell: Str, profile: Profile, value: Str) {
 }
 
 test "a price with a dash for its cents arrives as that price, or is a misfit" (price: u32) {
-  for (region, group) in [(german, "."), (Profile.france(), "\u{202f}"), (swiss, "'")] {
+  for (region, group) in [(german, "."), (french, "\u{202f}"), (swiss, "'")] {
     mark = region.decimal_mark.symbol
     for reads_accounting_negatives in [true, false] {
       profile = Profile { ..region, reads_accounting_negatives }
@@ -135,7 +138,7 @@ test "a price whose symbol is written with a dot arrives as that price, or is a 
   for symbol in shortened_symbols {
     listings: List<List<Text>> = [[symbol], ["{symbol}."], [symbol, "{symbol}."]]
     for currency_symbols in listings {
-      profile = Profile { ..indian, currency_symbols }
+      profile = Profile { ..with_rupees, currency_symbols }
       for gap in ["", " "] {
         cell = "{symbol}.{gap}{price}"
         expect_its_value_or_a_misfit(cell, profile, "{price}")

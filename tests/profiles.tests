@@ -2,9 +2,7 @@
 
 import safecells { Profile, guard, predict, restore }
 import unicode
-import ./months { greek, languages, last_days }
-
-const british = Profile.united_kingdom()
+import ./helpers { british, french, greek, languages, last_days }
 
 test "a date is guarded however its month is cut short, whatever other languages are listed" {
   (names, others) = (each(languages), each(languages))
@@ -99,8 +97,8 @@ test "a Greek accent doesn't make two letters an abbreviation" {
 
 test "other accents count, and so does a Greek breathing" {
   cell = each("5 AOUT 2027", "5 fevrier 2027", "5 fe\u{301}vrier 2027", "5 ma\u{301}rs 2027")
-  expect predict(cell, Profile.france()) == :text(cell)
-  expect guard(cell, Profile.france(), :text).text == cell and restore(cell) == cell
+  expect predict(cell, french) == :text(cell)
+  expect guard(cell, french, :text).text == cell and restore(cell) == cell
   expect predict("ἀληθής", Profile { ..british, true_words: ["ΑΛΗΘΗΣ"] }) is :text(_)
 }
 

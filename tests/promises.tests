@@ -3,6 +3,7 @@
 
 import safecells { Column, Notation, Profile, guard, predict, restore }
 import unicode
+import ./helpers { american, regions }
 
 const pieces: List<Text> = [
   "0",
@@ -41,13 +42,6 @@ const pieces: List<Text> = [
   "é",
 ]
 
-const regions: List<Profile> = [
-  Profile.united_states(),
-  Profile.united_kingdom(),
-  Profile.germany(),
-  Profile.france(),
-]
-
 data Habits {
   signs_start_formulas: Bool = true,
   trims_spaces: Bool = true,
@@ -79,7 +73,7 @@ fn expect_promises_of_three_pieces(profile: Profile) {
 
 test "the promises hold for every cell of up to three pieces" {
   set_time_limit(120s)
-  expect_promises_of_three_pieces(each(regions))
+  expect_promises_of_three_pieces(each(regions).1)
 }
 
 test "the promises hold for every cell of up to three pieces, with habits turned off" {
@@ -90,7 +84,7 @@ test "the promises hold for every cell of up to three pieces, with habits turned
     Habits { hides_apostrophe: false },
     Habits { signs_start_formulas: false, trims_spaces: false, hides_apostrophe: false },
   )
-  expect_promises_of_three_pieces(with_habits(Profile.united_states(), habits))
+  expect_promises_of_three_pieces(with_habits(american, habits))
 }
 
 test "the promises hold for every cell of up to two pieces, with every mix of habits" {
@@ -103,7 +97,7 @@ test "the promises hold for every cell of up to two pieces, with every mix of ha
     reads_accounting_negatives: each(true, false),
   }
 
-  profile = with_habits(each(regions), habits)
+  profile = with_habits(each(regions).1, habits)
   for first in pieces_or_nothing {
     for second in pieces_or_nothing { expect_promises(first + second, profile) }
   }
@@ -111,7 +105,7 @@ test "the promises hold for every cell of up to two pieces, with every mix of ha
 
 test "the promises hold for longer cells" (picks: List<u8>, habits: Habits) {
   cell = picks.map(pick => pieces[Int(pick) % pieces.size]).join("")
-  region = each(regions)
+  region = each(regions).1
   expect_promises(cell, region)
   expect_promises(cell, with_habits(region, habits))
 }
@@ -127,7 +121,7 @@ test "any text survives any profile" (
 }
 
 test "a numeric column leaves any negative amount alone" (whole: u32, decimals: u64) {
-  profile = each(regions)
+  profile = each(regions).1
   cell = "-{whole}{profile.decimal_mark.symbol}{decimals}{each("", "E+12", "e-7", "%", " €")}"
   expect guard(cell, profile, :numeric).text == cell
 }
@@ -223,7 +217,6 @@ fn expect_harmless(cell: Str, profile: Profile, column: Column) {
 
 test "a cell of a megabyte is judged like a short one" {
   set_time_limit(120s)
-  american = Profile.united_states()
   size = 1_000_000
   expect guard("9".repeat(size), american).rescue?.harm == :overflowed
   expect guard("0".repeat(size), american).rescue?.harm == :zeros_dropped

@@ -1,7 +1,6 @@
 import csv
 import safecells { Column, Profile, guard, guard_rows, predict, restore_rows }
-
-const american = Profile.united_states()
+import ./helpers { american, german }
 
 test "each cell is guarded as its column requires" {
   rows: List<List<Text>> = [["id", "amount"], ["42", "-1.50", "42", "-1.50"], [], ["'a", "=1"]]
@@ -29,7 +28,7 @@ test "rows come back exactly, even if they're guarded twice" (
   columns: List<Column>,
 ) {
   once = guard_rows(rows, american, columns).rows
-  twice = guard_rows(once, Profile.germany()).rows
+  twice = guard_rows(once, german).rows
   expect restore_rows(twice) == once and restore_rows(once) == rows
 }
 

@@ -1,6 +1,25 @@
-// The months' names that the other tests share.
+// The profiles and the months' names that the tests share.
 
 import safecells { MonthNames, Profile }
+
+// It has every default, so unlike the American one it takes 1.2.3 for a date.
+pub const usual = Profile { date_order: :month_day_year, decimal_mark: :point }
+
+pub const american = Profile.united_states()
+pub const british = Profile.united_kingdom()
+pub const german = Profile.germany()
+pub const french = Profile.france()
+
+pub const regions: List<(Text, Profile)> = [
+  ("US", american),
+  ("UK", british),
+  ("DE", german),
+  ("FR", french),
+]
+
+pub fn with_months(take month_names: List<MonthNames>) -> Profile {
+  Profile { ..british, month_names }
+}
 
 pub const last_days = [31, 28, 31, 30, 31, 30, 31, 31, 30, 31, 30, 31]
 
@@ -36,8 +55,8 @@ pub const greek: MonthNames = [
 ]
 
 pub const languages: List<MonthNames> = [
-  Profile.united_kingdom().month_names[0],
-  Profile.france().month_names[0],
+  british.month_names[0],
+  french.month_names[0],
   [
     "tammikuu", "helmikuu", "maaliskuu", "huhtikuu", "toukokuu", "kesäkuu", "heinäkuu", "elokuu",
     "syyskuu", "lokakuu", "marraskuu", "joulukuu",
