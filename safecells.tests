@@ -1,4 +1,4 @@
-import ./tests/helpers { american, british, french, german, regions, usual }
+import ./tests/helpers { american, british, french, german, outcome, regions, usual }
 
 const paddings: List<Text> = [
   "",
@@ -111,21 +111,21 @@ expect "{predict("3-4", usual)}" == "the date 4 March"
 expect predict("'=1", usual) == :text("=1")
 expect predict("'=1", Profile { ..usual, hides_apostrophe: false }) == :text("'=1")
 
-fn explanation(cell: Str) -> Text? { guard(cell, usual).rescue.map(rescue => "{rescue}") }
+expect outcome("=1+1") == :guarded("would be read as a formula, and the importer would run it")
 
-expect explanation("=1+1") == "would be read as a formula, and the importer would run it"
-expect explanation("007") == "would be read as the number 7, and its leading zeros would be lost"
+expect outcome("007")
+  == :guarded("would be read as the number 7, and its leading zeros would be lost")
 
-test explanation {
-  "1e999"               => "would be read as the number inf, and it's too large for the importer to hold"
-  "1e-999"              => "would be read as the number 0, and it's too small for the importer to hold"
-  "0,125"               => "would be read as the number 125, and a mark in it would be taken for a thousands separator"
-  "0.30000000000000004" => "would be read as the number 0.3, and its last decimal places would be rounded away"
-  "123456789012"        => "would be read as a long number, and it's too long to be shown and saved in full"
-  " a"                  => "would be read as text, and the white space around it would be lost"
-  "1 1/2"               => "would be read as a fraction, and it would no longer be text"
-  "true"                => "would be read as the truth value true, and it would no longer be text"
-  "#N/A"                => "would be read as an error value, and it would no longer be text"
+test outcome {
+  "1e999"               => :guarded("would be read as the number inf, and it's too large for the importer to hold")
+  "1e-999"              => :guarded("would be read as the number 0, and it's too small for the importer to hold")
+  "0,125"               => :guarded("would be read as the number 125, and a mark in it would be taken for a thousands separator")
+  "0.30000000000000004" => :guarded("would be read as the number 0.3, and its last decimal places would be rounded away")
+  "123456789012"        => :guarded("would be read as a long number, and it's too long to be shown and saved in full")
+  " a"                  => :guarded("would be read as text, and the white space around it would be lost")
+  "1 1/2"               => :guarded("would be read as a fraction, and it would no longer be text")
+  "true"                => :guarded("would be read as the truth value true, and it would no longer be text")
+  "#N/A"                => :guarded("would be read as an error value, and it would no longer be text")
 }
 
 test "a rescue doesn't print a number of twelve or more digits" {
@@ -134,8 +134,7 @@ test "a rescue doesn't print a number of twelve or more digits" {
     ("123456789012", "a long number, and it's too long to be shown and saved in full"),
     ("012345678901", "the number 12345678901, and its leading zeros would be lost"),
   )
-  expect explanation(cell) == "would be read as {words}"
-  expect restore(guard(cell, usual).text) == cell
+  expect outcome(cell) == :guarded("would be read as {words}")
 }
 
 expect Harm.all.filter(harm => not harm.keeps_number) == [
@@ -186,8 +185,8 @@ test "a numeric column gives up digits that are decimals as written, or in the v
     "-12345678901234507e-1",
   )
   expect columns_that_guard(cell) == [:general, :text, :date]
-  expect explanation(cell)
-    == "would be read as a long number, and its last decimal places would be rounded away"
+  expect outcome(cell)
+    == :guarded("would be read as a long number, and its last decimal places would be rounded away")
   expect restore(guard(cell, usual, each(Column.all)).text) == cell
 }
 
@@ -271,13 +270,17 @@ test "the decimal mark decides between a number and a date" {
   expect predict("1.5", continental) == :date(Date { year: none, month: 5, day: 1 })
 }
 
-expect explanation("MARCH1") == "would be read as the date 1 March, and it would no longer be text"
-expect explanation("16:9") == "would be read as the time 16:09:00, and it would no longer be text"
+expect outcome("MARCH1")
+  == :guarded("would be read as the date 1 March, and it would no longer be text")
 
-expect explanation("1/8/27 9 pm")
-  == "would be read as the time 21:00:00 on 8 January 2027, and it would no longer be text"
+expect outcome("16:9")
+  == :guarded("would be read as the time 16:09:00, and it would no longer be text")
 
-expect explanation("John 3:16") is none
+expect outcome("1/8/27 9 pm") == :guarded(
+  "would be read as the time 21:00:00 on 8 January 2027, and it would no longer be text"
+)
+
+expect outcome("John 3:16") == :left_alone
 
 test "a mixed fraction is guarded" {
   cell = each("1 1/2", "1  1/2", "-0 3/4")

@@ -1,39 +1,31 @@
 // Puts dates together from parts, so that it's known which of them were written in full.
 
-import safecells { Column, DateOrder, Profile, guard, predict, restore }
+import safecells { Column, DateOrder, Profile, guard }
 import time
-import ./helpers { american, german }
-
-fn expect_left_alone(cell: Str, profile: Profile = american) {
-  safe = guard(cell, profile, :date)
-  expect safe.text == cell and safe.rescue is none and restore(safe.text) == cell
-  expect not safe.is_misfit
-}
+import ./helpers { american, expect_guarded, german, outcome }
 
 fn expect_guarded_as_text(cell: Str, profile: Profile = american) {
-  safe = guard(cell, profile, :date)
-  expect safe.text == "'{cell}" and restore(safe.text) == cell
-  expect safe.rescue == guard(cell, profile, :text).rescue and safe.is_misfit
+  expect (cell, outcome(cell, profile, :date)) is (_, :guarded_misfit(_))
+  expect guard(cell, profile, :date).rescue == guard(cell, profile, :text).rescue
 }
 
 test "a date column leaves a full date alone" {
-  expect_left_alone(
-    each(
-      "2027-01-08",
-      "03/04/2027",
-      "8 Jan 2027",
-      "Jan 8, 2027 9:30 PM",
-      "2027-01-08T23:59:59",
-      "2027-01-08 09:30:00.123456",
-      "08JAN2027",
-      " 2027-01-08\t",
-      "\u{feff}2027-01-08",
-      "1900-01-01",
-      "9999-12-31 23:59:59.9",
-      "",
-    )
+  cell = each(
+    "2027-01-08",
+    "03/04/2027",
+    "8 Jan 2027",
+    "Jan 8, 2027 9:30 PM",
+    "2027-01-08T23:59:59",
+    "2027-01-08 09:30:00.123456",
+    "08JAN2027",
+    " 2027-01-08\t",
+    "\u{feff}2027-01-08",
+    "1900-01-01",
+    "9999-12-31 23:59:59.9",
+    "",
   )
-  expect_left_alone("08.01.2027", german)
+  expect outcome(cell, american, :date) == :left_alone
+  expect outcome("08.01.2027", german, :date) == :left_alone
 }
 
 expect guard("2027-01-08", american, each(Column.general, :text, :numeric)).text == "'2027-01-08"
@@ -57,8 +49,7 @@ test "a date column guards anything else that wouldn't stay text" {
       "-2027-01-08",
     )
   )
-  expect guard("3/4/27", american, :date).rescue.map(rescue => "{rescue}")
-    == "would be read as the date 4 March 2027, and it would no longer be text"
+  expect_guarded("3/4/27", american, :date, "the date 4 March 2027")
 }
 
 test "what stays text anyway is a misfit with no guard" {
@@ -69,9 +60,7 @@ test "what stays text anyway is a misfit with no guard" {
     ("n/a", american),
     ("2027-01-08", Profile { ..american, guesses_dates: false }),
   )
-  safe = guard(cell, profile, :date)
-  expect safe.text == cell and safe.rescue is none and restore(safe.text) == cell
-  expect safe.is_misfit
+  expect outcome(cell, profile, :date) == :unguarded_misfit
 }
 
 const times_of_day: List<Text> = [
@@ -104,7 +93,7 @@ test "a date is left alone just if it's all written, with no time or a time of d
     full = in_order(order, day, month, year, separator)
     for clock in other_times { expect_guarded_as_text(full + clock, profile) }
     for clock in times_of_day {
-      expect_left_alone(full + clock, profile)
+      expect outcome(full + clock, profile, :date) == :left_alone
       expect_guarded_as_text(in_order(order, day, month, "28", separator) + clock, profile)
       expect_guarded_as_text(in_order(order, day, month, "", separator) + clock, profile)
       expect_guarded_as_text(in_order(order, "", month, year, separator) + clock, profile)

@@ -1,6 +1,50 @@
-// The profiles and the months' names that the tests share.
+// The checks, the profiles and the months' names that the tests share.
 
-import safecells { MonthNames, Profile }
+import safecells { Column, MonthNames, Notation, Profile, guard, predict, restore }
+
+// What `guard` does with a cell. A guarded one comes with the words of its rescue.
+pub type Outcome = left_alone | unguarded_misfit | guarded(Text) | guarded_misfit(Text)
+
+// It also checks the safe text, which mustn't need a closing backtick, and that it's restored.
+pub fn outcome(
+  cell: Str,
+  profile: Profile = usual,
+  column: Column = :general,
+  notation: Notation = Notation {},
+) -> Outcome {
+  safe = guard(cell, profile, column, notation)
+  expect safe.text == if safe.rescue is none { "{cell}" } else { "'{cell}" }
+  expect restore(safe.text) == cell
+  match safe.rescue {
+    none => if safe.is_misfit { :unguarded_misfit } else { :left_alone }
+    some(rescue) => if safe.is_misfit { :guarded_misfit("{rescue}") } else { :guarded("{rescue}") }
+  }
+}
+
+// `reading` is the words of the cell's prediction, such as "the number 5".
+pub fn expect_left_alone(cell: Str, profile: Profile, column: Column, reading: Str) {
+  expect (cell, "{predict(cell, profile)}") == (cell, reading)
+  expect (cell, outcome(cell, profile, column)) == (cell, :left_alone)
+}
+
+// In a numeric or date column, the cell has to be a misfit too.
+pub fn expect_guarded(
+  cell: Str,
+  profile: Profile,
+  column: Column,
+  reading: Str,
+  consequence: Str = "it would no longer be text",
+) {
+  words = "would be read as {reading}, and {consequence}"
+  expected: Outcome = if column is :numeric | :date {
+    :guarded_misfit(words)
+  } else {
+    :guarded(words)
+  }
+
+  expect (cell, "{predict(cell, profile)}") == (cell, reading)
+  expect (cell, outcome(cell, profile, column)) == (cell, expected)
+}
 
 // It has every default, so unlike the American one it takes 1.2.3 for a date.
 pub const usual = Profile { date_order: :month_day_year, decimal_mark: :point }

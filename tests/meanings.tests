@@ -1,23 +1,14 @@
 // Tries values that are written one way on an importer that reads them another.
 
-import safecells {
-  Column, DateOrder, DecimalMark, GroupMark, Notation, Profile, guard, predict, restore,
-}
-import ./helpers { american, french, german }
+import safecells { Column, DateOrder, DecimalMark, GroupMark, Notation, Profile, guard, predict }
+import ./helpers { Outcome, american, french, german, outcome }
 
 const day_first = Notation { date_order: :day_month_year }
 const with_point = Notation { decimal_mark: :point }
 
-// Returns the words of the cell's rescue, or none if it's left alone.
-fn reason(cell: Str, profile: Profile, column: Column, notation: Notation) -> Text? {
-  safe = guard(cell, profile, column, notation)
-  expect safe.text == if safe.rescue is none { "{cell}" } else { "'{cell}" }
-  expect restore(safe.text) == cell
-  if safe.rescue is not none { expect safe.is_misfit }
-  safe.rescue.map(rescue => "{rescue}")
+fn not_meant(reading: Str) -> Outcome {
+  :guarded_misfit("would be read as {reading}, and that isn't what was meant")
 }
-
-fn not_meant(reading: Str) -> Text { "would be read as {reading}, and that isn't what was meant" }
 
 test "a date is guarded unless the importer would read it as it was meant" {
   (cell, reading) = each(
@@ -25,43 +16,45 @@ test "a date is guarded unless the importer would read it as it was meant" {
     ("04/13/2027", "the date 13 April 2027"),
     ("03/04/2027 9:30", "the time 9:30:00 on 4 March 2027"),
   )
-  expect reason(cell, american, :date, day_first) == not_meant(reading)
+  expect outcome(cell, american, :date, day_first) == not_meant(reading)
 }
 
 test "a date is left alone if the order makes no difference, or if it stays text" {
-  cell = each("13/04/2027", "05/05/2027", "2027-04-03", "3 Apr 2027", "05/05/2027 9:30")
-  expect reason(cell, american, :date, day_first) is none
+  cell = each("05/05/2027", "2027-04-03", "3 Apr 2027", "05/05/2027 9:30")
+  expect outcome(cell, american, :date, day_first) == :left_alone
+  expect outcome("13/04/2027", american, :date, day_first) == :unguarded_misfit
 }
 
 test "an amount is guarded unless the importer would read it as it was meant" {
-  expect reason("-1.234", german, :numeric, with_point) == not_meant("the number -1234")
-  expect reason("1,5", german, :numeric, with_point) == not_meant("the number 1.5")
-  expect reason("411.111.111.111", german, :numeric, with_point) == not_meant("a long number")
-  expect reason(each("-42", "1E3"), german, :numeric, with_point) is none
-  expect reason("-1.234", german, :numeric, Notation {}) is none
+  expect outcome("-1.234", german, :numeric, with_point) == not_meant("the number -1234")
+  expect outcome("1,5", german, :numeric, with_point) == not_meant("the number 1.5")
+  expect outcome("411.111.111.111", german, :numeric, with_point) == not_meant("a long number")
+  expect outcome(each("-42", "1E3"), german, :numeric, with_point) == :left_alone
+  expect outcome("-1.234", german, :numeric, Notation {}) == :left_alone
 }
 
 test "only the values are compared, and not what else would happen to them" {
   expect predict("0,000", american) is :number(meant) and meant.harm == :mark_misread
-  expect reason("0,000", german, :numeric, with_point) is none
+  expect outcome("0,000", german, :numeric, with_point) == :left_alone
 }
 
 test "a cell that's guarded for another reason keeps that reason" {
-  expect reason("-3.14159", german, :numeric, with_point)
-    == "would be read as the number -314159, and a mark in it would be taken for a thousands separator"
-  expect reason("3/4/27", american, :date, day_first)
-    == "would be read as the date 4 March 2027, and it would no longer be text"
+  expect outcome("-3.14159", german, :numeric, with_point) == :guarded_misfit(
+    "would be read as the number -314159, and a mark in it would be taken for a thousands separator"
+  )
+  expect outcome("3/4/27", american, :date, day_first)
+    == :guarded_misfit("would be read as the date 4 March 2027, and it would no longer be text")
 }
 
 test "general and text columns take no notice of how values are written" {
-  expect reason("1,5", german, :general, with_point) is none
+  expect outcome("1,5", german, :general, with_point) == :left_alone
   expect guard("1,5", german, :text, with_point) == guard("1,5", german, :text)
 }
 
 test "a group mark that's left out is the profile's" {
   opposite = Notation { ..with_point, group_mark: :opposite }
-  expect reason("-1 234", french, :numeric, with_point) is none
-  expect reason("-1 234", french, :numeric, opposite) == not_meant("the number -1234")
+  expect outcome("-1 234", french, :numeric, with_point) == :left_alone
+  expect outcome("-1 234", french, :numeric, opposite) == not_meant("the number -1234")
 }
 
 // The rest start from a value and write it out, so they know what was meant without the package.

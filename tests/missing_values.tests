@@ -1,55 +1,44 @@
 import safecells { Column, Harm, Notation, Profile, guard, guard_rows, restore, restore_rows }
-import ./helpers { american, german }
+import ./helpers { american, german, outcome }
 
 const mine = Notation { missing_marks: ["NULL", "n/a"] }
 
-// Returns the words of the cell's rescue, if it has one, and whether it's a misfit.
-fn outcome(cell: Str, profile: Profile, column: Column, notation: Notation) -> (Text?, Bool) {
-  safe = guard(cell, profile, column, notation)
-  expect safe.text == if safe.rescue is none { "{cell}" } else { "'{cell}" }
-  expect restore(safe.text) == cell
-  (safe.rescue.map(rescue => "{rescue}"), safe.is_misfit)
-}
-
-const left_alone: (Text?, Bool) = (none, false)
-const unguarded_misfit: (Text?, Bool) = (none, true)
-
 test "a missing value is left alone as an empty cell is, and isn't a misfit" {
-  expect outcome(each("NULL", "n/a", ""), american, each(:numeric, :date), mine) == left_alone
+  expect outcome(each("NULL", "n/a", ""), american, each(:numeric, :date), mine) == :left_alone
 }
 
 test "there are no marks by default" {
   expect outcome(each("NULL", "n/a"), american, each(:numeric, :date), Notation {})
-    == unguarded_misfit
+    == :unguarded_misfit
 }
 
 test "the whole cell has to match a mark, character for character" {
   cell = each("null", "N/A", "NULLS", "NUL", "12 USD")
-  expect outcome(cell, american, :numeric, mine) == unguarded_misfit
+  expect outcome(cell, american, :numeric, mine) == :unguarded_misfit
   expect outcome(each("n/a ", " n/a", "\u{feff}n/a"), american, :numeric, mine)
-    == ("would be read as text, and the white space around it would be lost", true)
-  expect outcome("-12.50", american, :numeric, mine) == left_alone
+    == :guarded_misfit("would be read as text, and the white space around it would be lost")
+  expect outcome("-12.50", american, :numeric, mine) == :left_alone
 }
 
 test "a mark may be any text, and an empty or repeated one makes no difference" {
   notation = Notation { missing_marks: ["\\N", "NaN", "—", "", "NaN"] }
   column: Column = each(:numeric, :date)
-  expect outcome(each("\\N", "NaN", "—"), american, column, notation) == left_alone
-  expect outcome("NULL", american, column, notation) == unguarded_misfit
+  expect outcome(each("\\N", "NaN", "—"), american, column, notation) == :left_alone
+  expect outcome("NULL", american, column, notation) == :unguarded_misfit
 }
 
 test "marks go together with the rest of a notation" {
   notation = Notation { decimal_mark: :point, missing_marks: ["k. A."] }
-  expect outcome("k. A.", german, :numeric, notation) == left_alone
-  expect outcome("1234.56", german, :numeric, notation) == unguarded_misfit
+  expect outcome("k. A.", german, :numeric, notation) == :left_alone
+  expect outcome("1234.56", german, :numeric, notation) == :unguarded_misfit
   expect outcome("-1.234", german, :numeric, notation)
-    == ("would be read as the number -1234, and that isn't what was meant", true)
+    == :guarded_misfit("would be read as the number -1234, and that isn't what was meant")
 }
 
 test "a mark that its column would take for a value is left alone" {
   notation = Notation { missing_marks: ["-999", "9999-12-31"] }
-  expect outcome("-999", american, :numeric, notation) == left_alone
-  expect outcome("9999-12-31", american, :date, notation) == left_alone
+  expect outcome("-999", american, :numeric, notation) == :left_alone
+  expect outcome("9999-12-31", american, :date, notation) == :left_alone
 }
 
 test "a mark that would suffer keeps its guard, and still isn't a misfit" {
@@ -72,11 +61,11 @@ test "a mark that would suffer keeps its guard, and still isn't a misfit" {
 test "a mark doesn't get through as a value that's misread, or of the wrong kind" {
   notation = Notation { decimal_mark: :point, missing_marks: ["-1.234", "0", "9999-12-31"] }
   expect outcome("-1.234", german, :numeric, notation)
-    == ("would be read as the number -1234, and that isn't what was meant", false)
+    == :guarded("would be read as the number -1234, and that isn't what was meant")
   expect outcome("0", german, :date, notation)
-    == ("would be read as the number 0, and it would no longer be text", false)
+    == :guarded("would be read as the number 0, and it would no longer be text")
   expect outcome("9999-12-31", german, :numeric, notation)
-    == ("would be read as the date 31 December 9999, and it would no longer be text", false)
+    == :guarded("would be read as the date 31 December 9999, and it would no longer be text")
 }
 
 test "general columns, text columns and headers take no notice of the marks" {

@@ -1,7 +1,7 @@
 // Tries prices as people write them, whose dashes and dots an importer takes for something else.
 
-import safecells { Column, Profile, guard, predict, restore }
-import ./helpers { british, french, german }
+import safecells { Column, Profile, guard, predict }
+import ./helpers { british, expect_guarded, expect_left_alone, french, german, outcome }
 
 const swiss = Profile {
   ..german,
@@ -15,72 +15,66 @@ const with_rupees = Profile { ..british, currency_symbols: ["Rs", "$"] }
 const for_its_dash = "its dash would be taken for a minus"
 const for_its_dot = "the dot after its currency symbol would be taken for a decimal point"
 
-fn expect_guarded(cell: Str, profile: Profile, value: Str, reason: Str) {
-  expect "{predict(cell, profile)}" == "the number {value}"
-  for column in Column.all {
-    safe = guard(cell, profile, column)
-    expect safe.text == "'{cell}" and restore(safe.text) == cell
-    expect safe.rescue.map(rescue => "{rescue}")
-      == "would be read as the number {value}, and {reason}"
-    expect safe.is_misfit == (column is :numeric | :date)
-  }
-}
-
-fn expect_left_alone(cell: Str, profile: Profile, value: Str) {
-  safe = guard(cell, profile, :numeric)
-  expect safe.text == cell and not safe.is_misfit and restore(safe.text) == cell
-  expect "{predict(cell, profile)}" == "the number {value}"
-}
-
-fn expect_unguarded_misfit(cell: Str, profile: Profile) {
-  safe = guard(cell, profile, :numeric)
-  expect safe.text == cell and safe.is_misfit and restore(safe.text) == cell
-}
-
 test "a round price is guarded for its dash" {
-  expect_guarded(each("500,-", "500,- €", "500, -"), german, "-500", for_its_dash)
-  expect_guarded("€ 1.200,-", german, "-1200", for_its_dash)
-  expect_guarded("0,-", german, "0", for_its_dash)
-  expect_guarded("Fr. 20.-", swiss, "-20", for_its_dash)
-  expect_guarded("CHF 1'200.-", swiss, "-1200", for_its_dash)
+  (cell, profile, value) = each(
+    ("500,-", german, "-500"),
+    ("500,- €", german, "-500"),
+    ("500, -", german, "-500"),
+    ("€ 1.200,-", german, "-1200"),
+    ("0,-", german, "0"),
+    ("Fr. 20.-", swiss, "-20"),
+    ("CHF 1'200.-", swiss, "-1200"),
+  )
+  expect_guarded(cell, profile, each(Column.all), "the number {value}", for_its_dash)
 }
 
 test "any other minus is a real one" {
-  expect_left_alone(each("500-", "500,00-", "-500,", "(500,)", "5,E2-"), german, "-500")
-  expect_left_alone("500,", german, "500")
-  expect_left_alone("CHF 1'200.50", swiss, "1200.5")
-  expect_left_alone(each("Fr.-20", "20 Fr.-"), swiss, "-20")
+  refund = each("500-", "500,00-", "-500,", "(500,)", "5,E2-")
+  expect_left_alone(refund, german, :numeric, "the number -500")
+  expect_left_alone("500,", german, :numeric, "the number 500")
+  expect_left_alone("CHF 1'200.50", swiss, :numeric, "the number 1200.5")
+  expect_left_alone(each("Fr.-20", "20 Fr.-"), swiss, :numeric, "the number -20")
 }
 
 test "a round price that stays text is a misfit with no guard" {
-  expect_unguarded_misfit("500,--", german)
-  expect_unguarded_misfit("500,-", Profile { ..german, reads_accounting_negatives: false })
+  expect outcome("500,--", german, :numeric) == :unguarded_misfit
+  expect outcome("500,-", Profile { ..german, reads_accounting_negatives: false }, :numeric)
+    == :unguarded_misfit
 }
 
 test "only a number that can't be held, or has a stray mark, has a worse harm than its dash" {
   expect guard("{"9".repeat(400)},-", german).rescue?.harm == :overflowed
   expect guard("1234.567,-", german).rescue?.harm == :mark_misread
   expect guard("1234567890123456,-", german).rescue?.harm == :rounded
-  expect_guarded(each("007,-", " 7,- "), german, "-7", for_its_dash)
-  expect_guarded("126,-%", Profile { ..german, precision: 2 }, "-1.3", for_its_dash)
+
+  (column, imprecise) = (each(Column.all), Profile { ..german, precision: 2 })
+  expect_guarded(each("007,-", " 7,- "), german, column, "the number -7", for_its_dash)
+  expect_guarded("126,-%", imprecise, column, "the number -1.3", for_its_dash)
 }
 
 test "an amount is guarded for the dot after its symbol's last letter" {
-  expect_guarded(each("Rs.500", " +Rs.50 "), with_rupees, "0.5", for_its_dot)
-  expect_guarded(each("-Rs.500", "(Rs.500)", "Rs.500-"), with_rupees, "-0.5", for_its_dot)
-  expect_guarded("Rs.126", Profile { ..with_rupees, precision: 2 }, "0.13", for_its_dot)
+  (cell, profile, value) = each(
+    ("Rs.500", with_rupees, "0.5"),
+    (" +Rs.50 ", with_rupees, "0.5"),
+    ("-Rs.500", with_rupees, "-0.5"),
+    ("(Rs.500)", with_rupees, "-0.5"),
+    ("Rs.500-", with_rupees, "-0.5"),
+    ("Rs.126", Profile { ..with_rupees, precision: 2 }, "0.13"),
+  )
+  expect_guarded(cell, profile, each(Column.all), "the number {value}", for_its_dot)
 }
 
 test "any other decimal mark is a real one" {
-  expect_left_alone("Rs500", with_rupees, "500")
-  expect_left_alone(each("Rs 0.5", "Rs0.5", "Rs .5", "Rs+.5", ".5Rs", "$.50"), with_rupees, "0.5")
-  expect_left_alone(
-    "Rs.500",
-    Profile { ..with_rupees, currency_symbols: ["Rs", "$", "Rs."] },
-    "500",
+  half = each("Rs 0.5", "Rs0.5", "Rs .5", "Rs+.5", ".5Rs", "$.50")
+  expect_left_alone(half, with_rupees, :numeric, "the number 0.5")
+
+  (cell, profile, value) = each(
+    ("Rs500", with_rupees, "500"),
+    ("Rs.500", Profile { ..with_rupees, currency_symbols: ["Rs", "$", "Rs."] }, "500"),
+    ("R$.50", Profile { ..with_rupees, currency_symbols: ["R", "R$"] }, "0.5"),
+    ("Rs,50", Profile { ..with_rupees, decimal_mark: :comma }, "0.5"),
   )
-  expect_left_alone("R$.50", Profile { ..with_rupees, currency_symbols: ["R", "R$"] }, "0.5")
-  expect_left_alone("Rs,50", Profile { ..with_rupees, decimal_mark: :comma }, "0.5")
+  expect_left_alone(cell, profile, :numeric, "the number {value}")
 }
 
 test "a number that can't be held has a worse harm than its dot" {
