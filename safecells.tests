@@ -1,4 +1,4 @@
-import ./tests/helpers { american, british, french, german, outcome, regions, usual }
+import ./tests/helpers { american, columns_that_guard, outcome, regions_that_guard, usual }
 
 const paddings: List<Text> = [
   "",
@@ -149,10 +149,6 @@ expect Harm.all.filter(harm => not harm.keeps_number) == [
   :not_as_meant,
 ]
 
-fn columns_that_guard(cell: Str, profile: Profile = usual) -> List<Column> {
-  Column.all.filter(column => guard(cell, profile, column).text != cell)
-}
-
 test "a number that arrives as it was written is only guarded in a text or date column" {
   expect columns_that_guard(each("42", "-42", "-0.5")) == [:text, :date]
   expect guard("42", usual, :text).rescue?.harm == :converted
@@ -204,12 +200,6 @@ test "no column lets a number vanish" {
   expect columns_that_guard(each("1E-307", "-1E-307", "0E-400")) == [:general, :text, :date]
 }
 
-test "no currency symbol makes a number of a formula" {
-  symbol = each("=", "@", "＝", "＋", "－", "＠")
-  expect columns_that_guard("{symbol}5", Profile { ..usual, currency_symbols: [symbol] })
-    == Column.all
-}
-
 test "a negative number is only real with the profile's decimal mark" {
   comma = Profile { ..usual, decimal_mark: :comma }
   expect guard("-1,5", comma, :numeric).text == "-1,5"
@@ -221,39 +211,6 @@ test "a number loses its padding even where text doesn't" {
 }
 
 expect columns_that_guard(each("-1,234.50", "-$5", "(5.00)", "-12%")) == [:general, :text, :date]
-expect columns_that_guard("-3,14159") == Column.all
-
-const with_indian_groups = Profile { ..american, reads_indian_grouping: true }
-
-test "a numeric column leaves an Indian ledger's refunds alone" {
-  (cell, value) = each(
-    ("-1,23,456.50", "-123456.5"),
-    ("(12,34,56,789)", "-123456789"),
-    ("-1,234,567", "-1234567"),
-  )
-  expect guard(cell, with_indian_groups, :numeric).text == cell and restore(cell) == cell
-  expect "{predict(cell, with_indian_groups)}" == "the number {value}"
-}
-
-test "groups that are nearly Indian are guarded" {
-  (cell, harm) =
-    each(("-12,34", Harm.executed), ("-1,23,456,789", :executed), ("01,23,456", :mark_misread))
-  safe = guard(cell, with_indian_groups, :numeric)
-  expect safe.rescue?.harm == harm and restore(safe.text) == cell
-}
-
-test "Indian groups are only a number where the profile says so" {
-  safe = guard("1,23,456", with_indian_groups)
-  expect restore(safe.text) == "1,23,456"
-  expect safe.rescue is some(rescue)
-    and "{rescue}"
-      == "would be read as the number 123456, and the way that it was written would be lost"
-  expect predict("1,23,456", american) == :text("1,23,456")
-  expect guard("1,23,456", american).text == "1,23,456"
-  expect guard("-1,23,456.50", american, :numeric).rescue?.reading == :formula
-  expect not usual.reads_indian_grouping
-  expect regions_that_guard(each("-1,23,456", "-1.23.456", "-1 23 456"), :numeric) == "US UK DE FR"
-}
 
 test "a code that passes for a date is guarded, if the importer looks for dates" {
   cell = each("SEPT2", "3-4", " 1/2 ", "2027-01-08", "16:9", "2027-01-08T09:30")
@@ -313,13 +270,6 @@ test "the name of an error is guarded" {
   expect columns_that_guard(each("N/A", "#1", "#hashtag")) == []
 }
 
-fn regions_that_guard(cell: Str, column: Column = :general) -> Text {
-  regions
-    .filter(((_, profile)) => guard(cell, profile, column).text != cell)
-    .map(((name, _)) => name)
-    .join(" ")
-}
-
 test "each region has its own dangers" {
   expect regions_that_guard("12/25/2027") == "US"
   expect regions_that_guard("25/12/2027") == "UK DE FR"
@@ -328,49 +278,3 @@ test "each region has its own dangers" {
   expect regions_that_guard(each("May 4", "true")) == "US UK"
   expect regions_that_guard("-1.234,50 €", :numeric) == "US UK FR"
 }
-
-test "each region knows all of its months" {
-  (profile, names) = each(
-    (
-      british,
-      "january february march april may june july august september october november december",
-    ),
-    (german, "januar februar märz april mai juni juli august september oktober november dezember"),
-    (
-      french,
-      "janvier février mars avril mai juin juillet août septembre octobre novembre décembre",
-    ),
-  )
-  for index, name in names.words().list() {
-    expect predict("5 {name}", profile) is :date(date) and date.month == index + 1
-  }
-}
-
-test "an abbreviation that fits two months is a date if either has that day" {
-  expect "{predict("31 jui 2027", french)}" == "the date 31 July 2027"
-
-  var finnish = usual.month_names[0]
-  (finnish[2], finnish[10]) = ("maaliskuu", "marraskuu")
-  both = Profile { ..usual, month_names: [finnish] + usual.month_names }
-  expect "{predict("31 Mar 2027", both)}" == "the date 31 March 2027"
-}
-
-test "a currency symbol isn't hidden by a shorter one" {
-  profile = Profile { ..usual, currency_symbols: usual.currency_symbols + ["R$"] }
-  expect columns_that_guard(each("007 R$", "-5 R$"), profile) == [:general, :text, :date]
-}
-
-test "a month's name needn't be all letters, or have English capitals" {
-  (name, written) = each(
-    ("जनवरी", "जनवरी"),
-    ("ม.ค.", "ม.ค."),
-    ("كانون الثاني", "كانون الثاني"),
-    ("Mayıs", "MAYIS"),
-    ("Nisan", "NİSAN"),
-  )
-  var profile = usual
-  profile.month_names[0][0] = name
-  expect "{predict("5 {written} 2027", profile)}" == "the date 5 January 2027"
-}
-
-expect predict("yanlış", Profile { ..usual, false_words: ["YANLIŞ"] }) == :boolean(false)

@@ -1,7 +1,8 @@
-// Tries every way to split a whole part into a few short groups, with each kind of group mark.
+// Tries amounts whose whole part is split into groups, in every way and with each kind of group
+// mark.
 
-import safecells { Profile, guard, predict }
-import ./helpers { american, french, german }
+import safecells { Column, Harm, Profile, guard, predict, restore }
+import ./helpers { american, columns_that_guard, french, german, regions_that_guard, usual }
 
 table Mark       | text: Str  | profile: Profile {
   comma          | ","        | american
@@ -53,4 +54,38 @@ test "a grouped amount fares as it would without its marks, unless one is stray"
       expect "{predict(cell, profile)}" == "{predict(unmarked, profile)}"
     }
   }
+}
+
+expect columns_that_guard("-3,14159") == Column.all
+
+const with_indian_groups = Profile { ..american, reads_indian_grouping: true }
+
+test "a numeric column leaves an Indian ledger's refunds alone" {
+  (cell, value) = each(
+    ("-1,23,456.50", "-123456.5"),
+    ("(12,34,56,789)", "-123456789"),
+    ("-1,234,567", "-1234567"),
+  )
+  expect guard(cell, with_indian_groups, :numeric).text == cell and restore(cell) == cell
+  expect "{predict(cell, with_indian_groups)}" == "the number {value}"
+}
+
+test "groups that are nearly Indian are guarded" {
+  (cell, harm) =
+    each(("-12,34", Harm.executed), ("-1,23,456,789", :executed), ("01,23,456", :mark_misread))
+  safe = guard(cell, with_indian_groups, :numeric)
+  expect safe.rescue?.harm == harm and restore(safe.text) == cell
+}
+
+test "Indian groups are only a number where the profile says so" {
+  safe = guard("1,23,456", with_indian_groups)
+  expect restore(safe.text) == "1,23,456"
+  expect safe.rescue is some(rescue)
+    and "{rescue}"
+      == "would be read as the number 123456, and the way that it was written would be lost"
+  expect predict("1,23,456", american) == :text("1,23,456")
+  expect guard("1,23,456", american).text == "1,23,456"
+  expect guard("-1,23,456.50", american, :numeric).rescue?.reading == :formula
+  expect not usual.reads_indian_grouping
+  expect regions_that_guard(each("-1,23,456", "-1.23.456", "-1 23 456"), :numeric) == "US UK DE FR"
 }

@@ -46,6 +46,18 @@ pub fn expect_guarded(
   expect (cell, outcome(cell, profile, column)) == (cell, expected)
 }
 
+pub fn columns_that_guard(cell: Str, profile: Profile = usual) -> List<Column> {
+  Column.all.filter(column => guard(cell, profile, column).text != cell)
+}
+
+// Returns their names, as in "US UK".
+pub fn regions_that_guard(cell: Str, column: Column = :general) -> Text {
+  regions
+    .filter(((_, profile)) => guard(cell, profile, column).text != cell)
+    .map(((name, _)) => name)
+    .join(" ")
+}
+
 // It has every default, so unlike the American one it takes 1.2.3 for a date.
 pub const usual = Profile { date_order: :month_day_year, decimal_mark: :point }
 

@@ -1,19 +1,8 @@
 // Tries profiles that a caller writes, whose names and symbols aren't those of the four regions.
 
-import safecells { Profile, guard, predict, restore }
+import safecells { Column, Profile, guard, predict, restore }
 import unicode
-import ./helpers { british, french, greek, languages, last_days }
-
-test "a date is guarded however its month is cut short, whatever other languages are listed" {
-  (names, others) = (each(languages), each(languages))
-  profile = Profile { ..british, month_names: each([names, others], [others, names]) }
-  for index, name in names {
-    for letters in 3..=name.char_count() {
-      cell = "{last_days[index]} {name.first_chars(letters)} 2027"
-      expect (cell, guard(cell, profile).text) == (cell, "'{cell}")
-    }
-  }
-}
+import ./helpers { british, columns_that_guard, french, greek, languages, usual }
 
 // Turkish pairs i with İ, and ı with I.
 fn in_every_case(word: Str) -> List<Text> {
@@ -42,6 +31,8 @@ test "every name and word of a profile is recognized, in any case" {
     }
   }
 }
+
+expect predict("yanlış", Profile { ..usual, false_words: ["YANLIŞ"] }) == :boolean(false)
 
 // The acute, the grave, the circumflex and the diaeresis.
 const greek_accents: List<Text> = ["\u{301}", "\u{300}", "\u{342}", "\u{308}"]
@@ -110,4 +101,15 @@ test "an amount is read with its symbol, whatever other symbols are listed" {
   for cell in ["-{symbol}12", "-{symbol} 12", "{symbol} -12", "-12{symbol}", "(12 {symbol})"] {
     expect predict(cell, profile) is :number(number) and number.value == "-12"
   }
+}
+
+test "a currency symbol isn't hidden by a shorter one" {
+  profile = Profile { ..usual, currency_symbols: usual.currency_symbols + ["R$"] }
+  expect columns_that_guard(each("007 R$", "-5 R$"), profile) == [:general, :text, :date]
+}
+
+test "no currency symbol makes a number of a formula" {
+  symbol = each("=", "@", "＝", "＋", "－", "＠")
+  expect columns_that_guard("{symbol}5", Profile { ..usual, currency_symbols: [symbol] })
+    == Column.all
 }

@@ -1,11 +1,61 @@
-// Tries dates whose month is a word that could be taken for another month's.
+// Tries dates whose month is a word, and above all one that could be taken for another month's.
 
 import safecells { MonthNames, Profile, guard, predict }
 import time
 import unicode
 import ./helpers {
   british, catalan, croatian, czech, expect_guarded, expect_left_alone, french, german, languages,
-  last_days, vietnamese, vietnamese_in_words, with_months,
+  last_days, usual, vietnamese, vietnamese_in_words, with_months,
+}
+
+test "each region knows all of its months" {
+  (profile, names) = each(
+    (
+      british,
+      "january february march april may june july august september october november december",
+    ),
+    (german, "januar februar märz april mai juni juli august september oktober november dezember"),
+    (
+      french,
+      "janvier février mars avril mai juin juillet août septembre octobre novembre décembre",
+    ),
+  )
+  for index, name in names.words().list() {
+    expect predict("5 {name}", profile) is :date(date) and date.month == index + 1
+  }
+}
+
+test "a month's name needn't be all letters, or have English capitals" {
+  (name, written) = each(
+    ("जनवरी", "जनवरी"),
+    ("ม.ค.", "ม.ค."),
+    ("كانون الثاني", "كانون الثاني"),
+    ("Mayıs", "MAYIS"),
+    ("Nisan", "NİSAN"),
+  )
+  var profile = usual
+  profile.month_names[0][0] = name
+  expect "{predict("5 {written} 2027", profile)}" == "the date 5 January 2027"
+}
+
+test "an abbreviation that fits two months is a date if either has that day" {
+  expect "{predict("31 jui 2027", french)}" == "the date 31 July 2027"
+
+  var finnish = usual.month_names[0]
+  (finnish[2], finnish[10]) = ("maaliskuu", "marraskuu")
+  both = Profile { ..usual, month_names: [finnish] + usual.month_names }
+  expect "{predict("31 Mar 2027", both)}" == "the date 31 March 2027"
+}
+
+test "a date is guarded however its month is cut short, whatever other languages are listed" {
+  (names, others) = (each(languages), each(languages))
+  profile = Profile { ..british, month_names: each([names, others], [others, names]) }
+  for index, name in names {
+    for letters in 3..=name.char_count() {
+      cell = "{last_days[index]} {name.first_chars(letters)} 2027"
+      expect (cell, guard(cell, profile).text) == (cell, "'{cell}")
+    }
+  }
 }
 
 test "the digits of a month's name aren't taken for a day or a year" {
