@@ -94,6 +94,13 @@ test "a guarded cell that looks closed keeps its own backticks" {
   expect guard("a `", profile).text == "a `" and restore("a `") == "a `"
 }
 
+test "a closing backtick stays where the importer hides the apostrophe" {
+  safe = guard("=a `", american)
+  expect safe.text == "'=a ``" and restore(safe.text) == "=a `"
+  expect predict(safe.text, american) == :text("=a ``")
+  expect restore("=a ``") == "=a ``"
+}
+
 test "a byte-order mark would be lost, and hides nothing" {
   profile = Profile { ..usual, trims_spaces: each(true, false) }
   expect guard("\u{feff}abc", profile).rescue?.harm == :trimmed

@@ -46,6 +46,20 @@ test "a cell that's guarded for another reason keeps that reason" {
     == :guarded_misfit("would be read as the date 4 March 2027, and it would no longer be text")
 }
 
+test "a round price is only guarded if it has the importer's decimal mark, whatever mine is" {
+  expect outcome("500,-", german, :numeric, with_point)
+    == :guarded_misfit("would be read as the number -500, and its dash would be taken for a minus")
+  expect outcome("500.-", german, :numeric, with_point) == :unguarded_misfit
+}
+
+test "padding makes no difference to whether a date is full, or is the one that was meant" {
+  reading = "the time 21:00:00 on 4 March 2027"
+  expect outcome("\u{feff} 05/05/2027 9 PM\t", american, :date, day_first) == :left_alone
+  expect outcome("\u{feff} 03/04/2027 9 PM\t", american, :date, day_first) == not_meant(reading)
+  expect outcome("\u{feff} 3/4/27 9 PM\t", american, :date, day_first)
+    == :guarded_misfit("would be read as {reading}, and it would no longer be text")
+}
+
 test "general and text columns take no notice of how values are written" {
   expect outcome("1,5", german, :general, with_point) == :left_alone
   expect guard("1,5", german, :text, with_point) == guard("1,5", german, :text)

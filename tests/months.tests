@@ -4,8 +4,8 @@ import safecells { MonthNames, Profile, guard, predict }
 import time
 import unicode
 import ./helpers {
-  british, catalan, croatian, czech, expect_guarded, expect_left_alone, french, german, languages,
-  last_days, usual, vietnamese, vietnamese_in_words, with_months,
+  british, catalan, croatian, czech, expect_guarded, expect_left_alone, french, german, greek,
+  languages, last_days, outcome, usual, vietnamese, vietnamese_in_words, with_months,
 }
 
 test "each region knows all of its months" {
@@ -108,6 +108,13 @@ test "an abbreviation makes a full date only if it fits one month" {
   expect_left_alone("5 juil. 2027", french, :date, "the date 5 July 2027")
   expect_left_alone(each("5 Jan 2027", "5 Janu 2027"), german, :date, "the date 5 January 2027")
   expect_left_alone("5 Mrz 2027", german, :date, "the date 5 March 2027")
+}
+
+test "a Greek abbreviation in capitals makes a full date only if it fits one month" {
+  profile = with_months([greek])
+  expect_guarded("8 ΙΟΥ 2027", profile, :date, "the date 8 June 2027")
+  expect_left_alone("8 ΙΟΥΛ 2027 09:30", profile, :date, "the time 9:30:00 on 8 July 2027")
+  expect outcome("8 ΙΟΥΛ 2027 24:00", profile, :date) is :guarded_misfit(_)
 }
 
 test "a month's whole name is that month, and makes no full date with just a day or a year" {

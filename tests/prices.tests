@@ -77,6 +77,12 @@ test "any other decimal mark is a real one" {
   expect_left_alone(cell, profile, :numeric, "the number {value}")
 }
 
+test "a dot after a symbol does no harm if the cell stays text, or a sign comes between" {
+  profile = Profile { ..british, currency_symbols: ["Rs"] }
+  expect outcome(each("Rs. 500", "Rs.1,500", "Rs.500%"), profile, :numeric) == :unguarded_misfit
+  expect_left_alone("Rs-.500", profile, :numeric, "the number -0.5")
+}
+
 test "a number that can't be held has a worse harm than its dot" {
   expect guard("Rs.5e400", with_rupees).rescue?.harm == :overflowed
   expect guard("Rs.5e-400", with_rupees).rescue?.harm == :underflowed

@@ -1,5 +1,5 @@
 import csv
-import safecells { Column, Profile, guard, guard_rows, predict, restore_rows }
+import safecells { Column, Notation, guard, guard_rows, predict, restore_rows }
 import ./helpers { american, german }
 
 test "each cell is guarded as its column requires" {
@@ -19,6 +19,32 @@ test "a table's rescue doesn't print a card number, though its reading does" {
   expect "{safe.rescues[0].rescue.reading}" == "the number 4111111111111110"
   expect "{predict("4111111111111111", american)}" == "the number 4111111111111110"
   expect restore_rows(safe.rows) == [["4111111111111111"]]
+}
+
+test "rescues and misfits keep their places among headers, missing values and ragged rows" {
+  rows: List<List<Text>> = [
+    ["Preis", "Datum"],
+    ["0,-", "2027-01-08"],
+    [],
+    ["0,-", "8. Mrz. 2027", "500,-"],
+    ["500,-", "Mrz 2027"],
+  ]
+
+  mine = Notation { missing_marks: ["0,-"] }
+  safe = guard_rows(rows, german, [:numeric, :date], mine, header_rows: 2)
+  expect safe.rescues.map(found => (found.row + 1, found.column + 1, found.rescue.harm)) == [
+    (2, 1, :dash_misread),
+    (2, 2, :converted),
+    (4, 1, :dash_misread),
+    (4, 3, :dash_misread),
+    (5, 1, :dash_misread),
+    (5, 2, :converted),
+  ]
+  expect safe.misfits.map(misfit => "{misfit}") == [
+    "row 5, column 1 would arrive as text in a numeric column",
+    "row 5, column 2 would arrive as text in a date column",
+  ]
+  expect restore_rows(safe.rows) == rows
 }
 
 expect guard_rows([], american, [:text]).rows == []
