@@ -492,6 +492,18 @@ pub proof fn no_table_lists_a_missing_value_as_a_misfit(
   }
 }
 
+pub proof fn no_header_is_a_misfit(
+  rows: [List<Text>],
+  profile: Profile,
+  columns: [Column],
+  notation: Notation,
+  header_rows: Size,
+) {
+  claim every misfit in guard_rows(rows, profile, columns, notation, header_rows).misfits {
+    misfit.row >= header_rows
+  }
+}
+
 // Even a missing value keeps its text and its rescue, so no mark can let a formula through.
 pub proof fn marks_change_nothing_but_whether_a_missing_value_is_a_misfit(
   cell: Str,

@@ -6,6 +6,8 @@ pub module
 // Cells often come from strangers, and none of them may stop an export.
 must not panic
 
+part table_spec
+
 import ./guards
 import ./harm
 import ./importer/dates
@@ -78,72 +80,12 @@ pub CellRescue is Shown {
   fn text(self) -> Text { "row {@row + 1}, column {@column + 1} {@rescue}" }
 }
 
-// What the claims mean by a cell's kind of column.
-spec fn kind_at(row: Int, column: Int, columns: [Column], header_rows: Int) -> Column {
-  if row < header_rows {
-    :text
-  } else if 0 <= column < columns.size {
-    columns[column]
-  } else {
-    :general
-  }
-}
-
-// Whether it's the rescue that `guard` gives the cell in its column of these.
-spec fn CellRescue.explains(
-  self,
-  cells: [Text],
-  profile: Profile,
-  columns: [Column],
-  notation: Notation,
-  header_rows: Size,
-) -> Bool {
-  @column < cells.size
-    and guard(
-      cells[@column],
-      profile,
-      kind_at(@row, @column, columns, header_rows),
-      notation,
-    ).rescue == @rescue
-}
-
-// The order is strict, so no two of them are for the same cell.
-spec fn in_reading_order(found: [CellRescue]) -> Bool {
-  every at, later in found {
-    every earlier in found[..at] {
-      earlier.row < later.row or (earlier.row == later.row and earlier.column < later.column)
-    }
-  }
-}
-
 // Its position is counted as a rescue's is, and `kind` is that of its column.
 pub data Misfit { row: Size, column: Size, kind: Column }
 
 pub Misfit is Shown {
   fn text(self) -> Text {
     "row {@row + 1}, column {@column + 1} would arrive as text in a {@kind.name} column"
-  }
-}
-
-// Whether `guard` finds the cell a misfit, in the kind of column that this names.
-spec fn Misfit.is_among(
-  self,
-  cells: [Text],
-  profile: Profile,
-  columns: [Column],
-  notation: Notation,
-  header_rows: Size,
-) -> Bool {
-  @column < cells.size
-    and @kind == kind_at(@row, @column, columns, header_rows)
-    and guard(cells[@column], profile, @kind, notation).is_misfit
-}
-
-spec fn misfits_in_reading_order(misfits: [Misfit]) -> Bool {
-  every at, later in misfits {
-    every earlier in misfits[..at] {
-      earlier.row < later.row or (earlier.row == later.row and earlier.column < later.column)
-    }
   }
 }
 
@@ -157,147 +99,40 @@ pub fn guard_rows(
   notation: Notation = Notation {},
   header_rows: Size = 0,
 ) -> SafeRows {
-  claim result.rows.size == rows.size
-  claim every row, cells in rows {
-    result.rows[row].size == cells.size and every column, cell in cells {
-      result.rows[row][column]
-        == guard(cell, profile, kind_at(row, column, columns, header_rows), notation).text
-    }
-  }
+  spec input = Table { rows, profile, columns, notation, header_rows }
 
+  // Each cell gets the text that `guard` gives it, and can be restored.
+  claim result.rows.size == rows.size and input.has_safe_rows(result.rows)
   claim every row, cells in rows {
     every column, cell in cells { restore(result.rows[row][column]) == cell }
   }
 
-  // Each guarded cell has its own rescue, and there are no others.
-  claim every found in result.rescues {
-    found.row < rows.size
-      and found.explains(rows[found.row], profile, columns, notation, header_rows)
-  }
-
-  claim every row, cells in rows {
-    every column, cell in cells {
-      if result.rows[row][column] != cell {
-        any found in result.rescues { found.row == row and found.column == column }
-      }
-    }
-  }
-
-  claim in_reading_order(result.rescues)
-
-  // The same goes for the misfits.
-  claim every misfit in result.misfits {
-    header_rows <= misfit.row < rows.size
-      and misfit.is_among(rows[misfit.row], profile, columns, notation, header_rows)
-  }
-
-  claim every row, cells in rows {
-    every column, cell in cells {
-      if guard(cell, profile, kind_at(row, column, columns, header_rows), notation).is_misfit {
-        any misfit in result.misfits { misfit.row == row and misfit.column == column }
-      }
-    }
-  }
-
-  claim misfits_in_reading_order(result.misfits)
+  // Each rescue and each misfit is listed once, in reading order, and there are no others.
+  claim input.has_exactly(result.rescues, before: (rows.size, 0))
+  claim input.has_exactly(result.misfits, before: (rows.size, 0))
 
   var safe_rows = List<List<Text>>(), cell_rescues = List<CellRescue>(), misfits = List<Misfit>()
   for row, cells in rows {
-    invariant every found in cell_rescues {
-      found.row < row and found.explains(rows[found.row], profile, columns, notation, header_rows)
+    invariant safe_rows.size == row and input.has_safe_rows(safe_rows)
+    invariant input.has_exactly(cell_rescues, (row, 0)) and input.has_exactly(misfits, (row, 0))
+
+    var texts = List<Text>()
+    for column, cell in cells {
+      invariant texts.size == column and input.has_safe_texts(row, texts)
+      invariant input.has_exactly(cell_rescues, (row, column))
+        and input.has_exactly(misfits, (row, column))
+
+      kind: Column = if row < header_rows { :text } else { columns.get(column) else :general }
+      safe = guard(cell, profile, kind, notation)
+      if safe.rescue is some(rescue) { cell_rescues.push(CellRescue { row, column, rescue }) }
+      if safe.is_misfit { misfits.push(Misfit { row, column, kind }) }
+      texts.push(safe.text)
     }
 
-    invariant every misfit in misfits {
-      header_rows <= misfit.row < row
-        and misfit.is_among(rows[misfit.row], profile, columns, notation, header_rows)
-    }
-
-    safe_rows.push(
-      guard_row(
-        cells,
-        row,
-        profile,
-        columns,
-        notation,
-        header_rows,
-        edit cell_rescues,
-        edit misfits,
-      )
-    )
+    safe_rows.push(texts)
   }
 
   SafeRows { rows: safe_rows, rescues: cell_rescues, misfits }
-}
-
-fn guard_row(
-  cells: [Text],
-  row: Size,
-  profile: Profile,
-  columns: [Column],
-  notation: Notation,
-  header_rows: Size,
-  edit cell_rescues: List<CellRescue>,
-  edit misfits: List<Misfit>,
-) -> List<Text> {
-  claim result.size == cells.size
-  claim every column, cell in cells { restore(result[column]) == cell }
-  claim every column, cell in cells {
-    result[column]
-      == guard(cell, profile, kind_at(row, column, columns, header_rows), notation).text
-  }
-
-  spec earlier = old cell_rescues
-
-  claim earlier.is_prefix_of(cell_rescues)
-  claim every at in earlier.size..cell_rescues.size {
-    cell_rescues[at].row == row
-      and cell_rescues[at].explains(cells, profile, columns, notation, header_rows)
-  }
-
-  claim every column, cell in cells {
-    if result[column] != cell {
-      any found in cell_rescues { found.row == row and found.column == column }
-    }
-  }
-
-  claim if in_reading_order(earlier) and earlier.all(found => found.row < row) {
-    in_reading_order(cell_rescues)
-  }
-
-  spec earlier_misfits = old misfits
-
-  claim earlier_misfits.is_prefix_of(misfits)
-  claim every at in earlier_misfits.size..misfits.size {
-    misfits[at].row == row
-      and row >= header_rows
-      and misfits[at].is_among(cells, profile, columns, notation, header_rows)
-  }
-
-  claim every column, cell in cells {
-    if guard(cell, profile, kind_at(row, column, columns, header_rows), notation).is_misfit {
-      any misfit in misfits { misfit.row == row and misfit.column == column }
-    }
-  }
-
-  claim if misfits_in_reading_order(earlier_misfits)
-      and earlier_misfits.all(misfit => misfit.row < row) {
-    misfits_in_reading_order(misfits)
-  }
-
-  var texts = List<Text>()
-  for column, cell in cells {
-    // Without this, whether the proof is found depends on the details of the importer's rules.
-    invariant texts.size == column
-      and every done in 0..column { restore(texts[done]) == cells[done] }
-
-    kind: Column = if row < header_rows { :text } else { columns.get(column) else :general }
-    safe = guard(cell, profile, kind, notation)
-    if safe.rescue is some(rescue) { cell_rescues.push(CellRescue { row, column, rescue }) }
-    if safe.is_misfit { misfits.push(Misfit { row, column, kind }) }
-    texts.push(safe.text)
-  }
-
-  texts
 }
 
 // Returns the originals of rows that came from `guard_rows`.
