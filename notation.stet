@@ -31,7 +31,7 @@ internal fn Notation.means(self, cell: Str, reading: Reading, profile: Profile) 
     return true
   }
 
-  meaning = read_cell(cell, Profile { ..profile, date_order, decimal_mark, group_mark })
+  meaning = read_cell(cell, Profile { ..profile, date_order, decimal_mark, group_mark }).reading
   if meaning is :number(meant) and reading is :number(found) {
     meant.value == found.value
   } else {

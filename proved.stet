@@ -4,7 +4,7 @@ import unicode
 import ./importer/characters { is_unseen, skip_invisible }
 import ./importer/numbers { read_number }
 import ./importer/numerals { parse_numeral }
-import ./importer/reading { is_written_in_full }
+import ./importer/reading { read_cell }
 import ./importer/spelling {
   around_is_transitive, decimals_of, exponent_of, fit_in, is_around_at, is_round_price,
   is_the_number_in, whole_digits_of,
@@ -206,7 +206,7 @@ pub proof fn an_unguarded_cell_arrives_as_written_or_as_a_number_or_date(
         )
         :text | :date => false
       }
-      :date(_) | :date_time(_, _) => column is :date and is_written_in_full(cell, profile)
+      :date(_) | :date_time(_, _) => column is :date and read_cell(cell, profile).is_full_date
       else => false
     }
   }
@@ -381,15 +381,15 @@ pub proof fn a_full_date_that_is_read_as_meant_is_left_alone(
   spec as_text = guard(cell, profile, :text)
 
   claim if predict(cell, profile) is :date(_) | :date_time(_, _)
-      and is_written_in_full(cell, profile) {
+      and read_cell(cell, profile).is_full_date {
     (safe.text == cell) == is_read_as_meant(cell, profile, notation)
   } else {
     safe.text == as_text.text and safe.rescue == as_text.rescue
   }
 }
 
-// This holds even if `is_written_in_full` is wrong. Otherwise a date would depend on the year that
-// the file is opened in, or its time would carry it into another day.
+// This holds even if the model is wrong about which dates are full. Otherwise a date would depend
+// on the year that the file is opened in, or its time would carry it into another day.
 pub proof fn an_unguarded_date_keeps_its_year_and_its_day(
   cell: Str,
   profile: Profile,

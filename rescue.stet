@@ -2,7 +2,7 @@
 
 import ./harm { Harm }
 import ./importer/profile { Profile, shows_truth_as }
-import ./importer/reading { Reading, is_written_in_full }
+import ./importer/reading { Prediction, Reading }
 import ./notation { Notation }
 
 // What a column is meant to hold, which decides what its cells can afford to lose.
@@ -35,25 +35,28 @@ fn is_long_number(reading: Reading) -> Bool {
 // Returns none if the cell is safe as it is.
 pub fn rescue_for(
   cell: Str,
-  take reading: Reading,
+  take prediction: Prediction,
   profile: Profile,
   column: Column,
   notation: Notation,
 ) -> Rescue? {
-  if harm_to(cell, reading, profile, column) is some(harm) { return Rescue { reading, harm } }
+  if harm_to(cell, prediction, profile, column) is some(harm) {
+    return Rescue { reading: prediction.reading, harm }
+  }
 
-  is_misread =
-    column.holds_values() and reading is not :text(_) and not notation.means(cell, reading, profile)
-  if is_misread { Rescue { reading, harm: :not_as_meant } } else { none }
+  is_misread = column.holds_values()
+    and prediction.reading is not :text(_)
+    and not notation.means(cell, prediction.reading, profile)
+  if is_misread { Rescue { reading: prediction.reading, harm: :not_as_meant } } else { none }
 }
 
-fn harm_to(cell: Str, reading: Reading, profile: Profile, column: Column) -> Harm? {
+fn harm_to(cell: Str, prediction: Prediction, profile: Profile, column: Column) -> Harm? {
   if cell.starts_with("'") { return :looks_guarded }
-  match reading {
+  match prediction.reading {
     :text(kept) => if kept == cell { none } else { :trimmed }
     :formula => :executed
     :fraction | :time(_) | :error_value => :converted
-    :date(_) | :date_time(_, _) => if column is :date and is_written_in_full(cell, profile) {
+    :date(_) | :date_time(_, _) => if column is :date and prediction.is_full_date {
       none
     } else {
       :converted

@@ -39,7 +39,7 @@ pub type Rescue = rescues.Rescue
 pub data SafeCell { text: Text, rescue: Rescue?, is_misfit: Bool = false }
 
 // Returns what the importer would make of a cell that's exported as it is.
-pub fn predict(cell: Str, profile: Profile) -> Reading { reading.read_cell(cell, profile) }
+pub fn predict(cell: Str, profile: Profile) -> Reading { reading.read_cell(cell, profile).reading }
 
 // Returns the cell with a guard if it needs one, and otherwise unchanged. In a numeric or date
 // column, `notation` says what the cell means, and it's guarded if it would arrive as another
@@ -55,8 +55,8 @@ pub fn guard(
   claim (result.rescue is none) == (result.text == cell)
   claim terminates
 
-  prediction = predict(cell, profile)
-  is_text = prediction is :text(_)
+  prediction = reading.read_cell(cell, profile)
+  is_text = prediction.reading is :text(_)
   rescue = rescues.rescue_for(cell, prediction, profile, column, notation)
   SafeCell {
     text: if rescue is none { cell } else { guards.put_on(cell, profile) },

@@ -39,20 +39,26 @@ pub Reading is Shown {
   }
 }
 
-pub fn read_cell(cell: Str, profile: Profile) -> Reading {
+// A full date may have a time of day, but no other time. A reading can't show whether its date is
+// full, since 3/4/27 9:60 has the same one as 3/4/2027 10:00.
+pub data Prediction { reading: Reading, is_full_date: Bool = false }
+
+pub fn read_cell(cell: Str, profile: Profile) -> Prediction {
   if cell.strip_prefix("'") is some(rest) {
-    if profile.hides_apostrophe { return :text(rest) }
-    return :text(if profile.trims_spaces { cell.trim() } else { cell })
+    if profile.hides_apostrophe { return Prediction { reading: :text(rest) } }
+    return Prediction { reading: :text(if profile.trims_spaces { cell.trim() } else { cell }) }
   }
 
   // Importers skip various invisible characters, so none of them is trusted to stop a formula.
   var rest = skip_invisible(cell)
   first = rest.next_char()
-  if first is some('=' | '＝') { return :formula }
+  if first is some('=' | '＝') { return Prediction { reading: :formula } }
 
   // A sign by itself is a common placeholder.
   sign_would_run = profile.signs_start_formulas and not rest.is_empty()
-  if sign_would_run and first is some('@' | '＋' | '－' | '＠') { return :formula }
+  if sign_would_run and first is some('@' | '＋' | '－' | '＠') {
+    return Prediction { reading: :formula }
+  }
 
   // Any cell might be the first in its file, where this mark would be dropped.
   unmarked = cell.trim_prefix(byte_order_mark)
@@ -60,50 +66,39 @@ pub fn read_cell(cell: Str, profile: Profile) -> Reading {
   bare = unmarked.trim()
   if read_number(bare, profile) is some(number) {
     was_padded = bare != cell
-    return :number(
-      if was_padded { Number { ..number, harm: number.harm else :trimmed } } else { number }
-    )
+    return Prediction {
+      reading: :number(
+        if was_padded { Number { ..number, harm: number.harm else :trimmed } } else { number }
+      ),
+    }
   }
 
-  if is_mixed_fraction(bare) { return :fraction }
+  if is_mixed_fraction(bare) { return Prediction { reading: :fraction } }
 
   // An ASCII plus or minus only starts a formula if it didn't start a number.
-  if sign_would_run and first is some('+' | '-') { return :formula }
+  if sign_would_run and first is some('+' | '-') { return Prediction { reading: :formula } }
 
-  if profile.guesses_dates and read_date_or_time(bare, profile) is some(found) {
-    return found.reading
-  }
+  if profile.guesses_dates and read_date_or_time(bare, profile) is some(found) { return found }
 
-  if is_one_of(bare, profile.true_words) { return :boolean(true) }
-  if is_one_of(bare, profile.false_words) { return :boolean(false) }
-  if is_one_of(bare, profile.error_words) { return :error_value }
-  :text(if profile.trims_spaces { bare } else { unmarked })
+  if is_one_of(bare, profile.true_words) { return Prediction { reading: :boolean(true) } }
+  if is_one_of(bare, profile.false_words) { return Prediction { reading: :boolean(false) } }
+  if is_one_of(bare, profile.error_words) { return Prediction { reading: :error_value } }
+  Prediction { reading: :text(if profile.trims_spaces { bare } else { unmarked }) }
 }
 
-// Whether a cell that's read as a date is a full one, with no time or with a time of day. Its
-// reading can't tell, since 3/4/27 9:60 has the same one as 3/4/2027 10:00.
-pub fn is_written_in_full(cell: Str, profile: Profile) -> Bool {
-  read_date_or_time(cell.trim_prefix(byte_order_mark).trim(), profile) is some(found)
-    and found.is_full_date
-}
-
-data DateOrTime { reading: Reading, is_full_date: Bool }
-
-fn read_date_or_time(text: Str, profile: Profile) -> DateOrTime? {
+fn read_date_or_time(text: Str, profile: Profile) -> Prediction? {
   // Most cells are words, which this spares a search through the months' names.
   if not text.bytes.any(byte => byte.is_digit()) { return none }
 
   if read_date(text, profile) is some(day) {
-    return DateOrTime { reading: :date(day.date), is_full_date: day.is_full }
+    return Prediction { reading: :date(day.date), is_full_date: day.is_full }
   }
 
-  if read_time(text) is some(clock) {
-    return DateOrTime { reading: :time(clock.time), is_full_date: false }
-  }
+  if read_time(text) is some(clock) { return Prediction { reading: :time(clock.time) } }
 
   (before, clock) = try cut_last_time(text)
   day = try read_date(before, profile)
-  DateOrTime {
+  Prediction {
     reading: :date_time(day.date, clock.time),
     is_full_date: day.is_full and clock.is_time_of_day,
   }
