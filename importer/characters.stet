@@ -17,6 +17,8 @@ pub fn ends_in_letter(text: Str) -> Bool {
 // A gap is a space, or one of the no-break spaces that formatters put inside amounts and times.
 pub fn is_gap(char: Char) -> Bool { char is ' ' | '\u{a0}' | '\u{202f}' }
 
+pub fn is_date_punctuation(char: Char) -> Bool { is_gap(char) or char is '/' | '-' | '.' | ',' }
+
 pub fn trim_gaps(text: Str) -> Str {
   claim any from in 0..=text.size - result.size {
     text.bytes[from..from + result.size] == result.bytes and every at in 0..text.size {

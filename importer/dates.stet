@@ -2,8 +2,8 @@
 
 import time
 import unicode
-import ./characters { is_gap, trim_gaps }
-import ./names { has_letters, skip_shared_start }
+import ./characters { is_date_punctuation, trim_gaps }
+import ./months { MonthSearch, MonthWord }
 import ./profile { DateOrder, Profile }
 
 // A year of one or two digits falls in the hundred years that start here.
@@ -12,9 +12,7 @@ const first_short_year = 1930
 // A date with no year is judged as if in this one, since the file may be opened in a leap year.
 const leap_year = 2000
 
-const shortest_abbreviation = 3
 const most_fields = 3
-const any_digit = ascii_set("0123456789")
 
 // With no year, the importer supplies the current one. With no day written, `day` is 1.
 pub data Date { year: time.Year?, month: time.Month, day: time.Day }
@@ -26,8 +24,7 @@ pub Date is Shown {
   }
 }
 
-// It's full if its day, its month and a four-digit year were all written, and a word for the month
-// can mean no other.
+// It's full if it has every part, and any word for its month can mean no other.
 pub data WrittenDate { date: Date, is_full: Bool }
 
 // A `short` field has one or two digits, and a `long` one has four.
@@ -55,66 +52,31 @@ const with_full_year: List<List<Role>> = [
 
 const with_month_name: List<List<Role>> = day_first + month_first + year_first
 
-// A word of the cell, and the month that it's being tried as.
-data MonthWord { word: Str, month: time.Month, is_whole_name: Bool }
+// It has every part if its day, its month and a four-digit year were all written.
+data FieldsRead { date: Date, has_every_part: Bool }
 
 pub fn read_date(text: Str, profile: Profile) -> WrittenDate? {
   claim if result is some(written) and written.is_full { written.date.year is not none }
 
   (_, rest) = unicode.split_prefix_where(text, char => char.is_digit() or is_date_punctuation(char))
-  if rest.is_empty() { return read_fields(text, none, profile) }
-
-  (written, named) = try read_with_month_word(text, rest, profile)
-  WrittenDate { ..written, is_full: written.is_full and named.settles_month(rest, profile) }
-}
-
-// A word may fit several months, and only some of them may have the day. A whole name comes ahead
-// of any abbreviation. `rest` is the text from the word on.
-fn read_with_month_word(text: Str, rest: Str, profile: Profile) -> (WrittenDate, MonthWord)? {
-  claim if result is some((written, _)) and written.is_full { written.date.year is not none }
-
-  var abbreviated: (WrittenDate, MonthWord)? = none
-  for names in profile.month_names {
-    for index, name in names {
-      named = word_at_start(rest, name, index + 1)
-      if not named.is_recognized() or (abbreviated is not none and not named.is_whole_name) {
-        continue
-      }
-
-      written = read_fields(text, named, profile) else continue
-      if named.is_whole_name { return (written, named) }
-      abbreviated = (written, named)
-    }
+  if rest.is_empty() {
+    found = try read_fields(text, none, profile)
+    return WrittenDate { date: found.date, is_full: found.has_every_part }
   }
 
-  abbreviated
+  var months = MonthSearch.new(rest, profile)
+  (word, found) = try months.choose(tried => read_fields(text, tried, profile))
+  WrittenDate { date: found.date, is_full: found.has_every_part and months.settles(word) }
 }
 
-// Whether the word that `rest` starts with can mean no other month, in any of the profile's
-// languages. A whole name is only in doubt if it's another month's whole name too.
-fn MonthWord.settles_month(self, rest: Str, profile: Profile) -> Bool {
-  // A space or a dot that matched a longer name may just be what follows a shorter one.
-  (bare, _) = unicode.split_suffix_where(@word, is_date_punctuation)
-  for names in profile.month_names {
-    for index, name in names {
-      if index + 1 == @month { continue }
-      rival = word_at_start(rest, name, index + 1)
-      if rival.word.size < bare.size { continue }
-      if rival.is_whole_name or not @is_whole_name { return false }
-    }
-  }
-
-  true
-}
-
-fn read_fields(text: Str, month_word: MonthWord?, profile: Profile) -> WrittenDate? {
+fn read_fields(text: Str, month_word: MonthWord?, profile: Profile) -> FieldsRead? {
   fields = try split_fields(text, month_word, profile)
   in_order = layouts_of(profile.date_order)
   in_any_order: [List<Role>] = if names_month(fields) { with_month_name } else { with_full_year }
   date = try (first_fit(fields, in_order, profile) else first_fit(fields, in_any_order, profile))
 
   // Three fields are always a day, a month and a year, and only a year can be long.
-  WrittenDate { date, is_full: fields.size == 3 and fields.any(field => field is :long(_)) }
+  FieldsRead { date, has_every_part: fields.size == 3 and fields.any(field => field is :long(_)) }
 }
 
 fn layouts_of(order: DateOrder) -> [List<Role>] {
@@ -150,8 +112,6 @@ fn split_fields(text: Str, month_word: MonthWord?, profile: Profile) -> List<Fie
 
 fn names_month(fields: [Field]) -> Bool { fields.any(field => field is :month_name(_)) }
 
-fn is_date_punctuation(char: Char) -> Bool { is_gap(char) or char is '/' | '-' | '.' | ',' }
-
 fn separates_numbers(punctuation: Str, profile: Profile) -> Bool {
   match trim_gaps(punctuation) {
     "/" | "-" => true
@@ -165,26 +125,13 @@ fn cut_field(text: Str, month_word: MonthWord?) -> (Field, Str)? {
   (digits, after_digits) = unicode.split_prefix_where(text, char => char.is_digit())
   match digits.size {
     0 => {
-      named = try month_word
-      (:month_name(named.month), try text.strip_prefix(named.word))
+      word = try month_word
+      (:month_name(word.month), try text.strip_prefix(word.text))
     }
     1 | 2 => (:short(try u8.of(try digits.to_int())), after_digits)
     4 => (:long(try time.Year.of(try digits.to_int())), after_digits)
     else => none
   }
-}
-
-// Returns as much of the month's name as the text starts with, as it's written there. That never
-// ends inside a run of digits, so "tháng 12" doesn't start with the name "tháng 1".
-fn word_at_start(text: Str, name: Str, month: time.Month) -> MonthWord {
-  (after, missing) = skip_shared_start(text, name)
-  matched = text.first_bytes(text.size - after.size)
-  word = if after.get(0) is some('0'..='9') { matched.trim_end_chars(any_digit) } else { matched }
-  MonthWord { word, month, is_whole_name: missing.is_empty() and word.size == matched.size }
-}
-
-fn MonthWord.is_recognized(self) -> Bool {
-  not @word.is_empty() and (@is_whole_name or has_letters(@word, shortest_abbreviation))
 }
 
 fn first_fit(fields: [Field], layouts: [List<Role>], profile: Profile) -> Date? {

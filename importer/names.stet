@@ -19,6 +19,12 @@ pub fn skip_shared_start(text: Str, word: Str) -> (Str, Str) {
   (text_left.rest, word_left.rest)
 }
 
+// A quick test that they share no start, which spares most names the full comparison.
+pub fn starts_differ_in_ascii(text: Str, word: Str) -> Bool {
+  (some(first), some(wanted)) = (text.get(0), word.get(0)) else return false
+  first <= '~' and wanted <= '~' and first.lower_ascii() != wanted.lower_ascii()
+}
+
 // Whether it has that many characters, not counting those that make no difference.
 pub fn has_letters(word: Str, count: Size) -> Bool {
   var letters = Letters { rest: word }
