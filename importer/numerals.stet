@@ -1,5 +1,7 @@
 // Recognizes the ways of writing a number that an importer accepts.
 
+part numeral_lemmas
+
 import ./characters { ends_in_letter, has_only_digits, trim_gaps }
 import ./profile { Profile }
 import ./spelling {
@@ -20,7 +22,7 @@ pub data Numeral {
   decimals: Text,
 
   exponent: Exponent,
-  is_percentage: Bool = false,
+  is_percentage: Bool,
 
   // Whether a group mark stood where nobody would put one, as in 3.14159 under a decimal comma.
   has_stray_mark: Bool,
@@ -29,7 +31,7 @@ pub data Numeral {
   has_dash_for_cents: Bool,
 
   // Whether its decimal point comes straight after its symbol's last letter, as in Rs.500.
-  has_dot_after_letter: Bool = false,
+  has_dot_after_letter: Bool,
 }
 
 // How many places the exponent and the percent sign move the decimal mark to the right.
@@ -55,13 +57,17 @@ pub spec fn Numeral.has_digits_of(self, number: [u8], profile: Profile) -> Bool 
 }
 
 type Sign = plus | minus | minus_at_the_end
+type Unit = absent | percent | symbol_before(Str) | symbol_after(Str)
+
+// What's learned from the sign and the unit, before the digits are read.
+data Surroundings { sign: Sign?, is_percentage: Bool = false, has_dot_after_letter: Bool = false }
 
 pub fn parse_numeral(text: Str, profile: Profile) -> Numeral? {
   claim if result is some(numeral) { numeral.is_written_in(text, profile) }
   claim if result is some(numeral) and is_round_price(text, profile) { numeral.has_dash_for_cents }
 
   (sign, unsigned) = cut_sign(text)
-  parse_unsigned(unsigned, sign, profile) else parse_amount(text, profile)
+  parse_unsigned(unsigned, Surroundings { sign }, profile) else parse_amount(text, profile)
 }
 
 // Whether it's a whole number and a fraction, such as 1 1/2. A fraction alone is taken for a date.
@@ -78,41 +84,23 @@ fn parse_amount(text: Str, profile: Profile) -> Numeral? {
   claim if result is some(numeral) { numeral.is_written_in(text, profile) }
   claim if result is some(numeral) and is_round_price(text, profile) { numeral.has_dash_for_cents }
 
+  proof cuts_leave_the_number(text, profile)
+
   (outer_sign, with_unit) = cut_amount_sign(text, profile)
-  trimmed = trim_gaps(with_unit)
-  (is_percentage, inner) = cut_unit(trimmed, profile)
+  (unit, inner) = cut_unit(trim_gaps(with_unit), profile)
   (inner_sign, unsigned) = cut_amount_sign(trim_gaps(inner), profile)
-  bare = trim_gaps(unsigned)
   if outer_sign is not none and inner_sign is not none { return none }
 
-  prove if is_percentage { with_unit.has('%') }
-  prove is_around(text, bare, profile) by {
-    around_is_transitive(text, with_unit, trimmed, profile)
-    around_is_transitive(text, trimmed, inner, profile)
-    around_is_transitive(text, inner, trim_gaps(inner), profile)
-    around_is_transitive(text, trim_gaps(inner), unsigned, profile)
-    around_is_transitive(text, unsigned, bare, profile)
+  around = Surroundings {
+    sign: outer_sign else inner_sign,
+    is_percentage: unit is :percent,
+    has_dot_after_letter: inner.starts_with(".") and unit.has_letter_before(inner),
   }
 
-  // Nothing but its dash comes off the end of a round price, since no symbol fits there.
-  spec last = if profile.reads_accounting_negatives { profile.decimal_mark.byte } else { '-' }
-  prove if is_round_price(text, profile) { bare.is_empty() or bare.bytes.last() == last } by {
-    prove with_unit.bytes.last() == last
-    prove trimmed.bytes.last() == last
-    prove with_unit.ends_with(trimmed)
-    prove trimmed.ends_with(inner)
-    prove inner.is_empty() or trim_gaps(inner).bytes.last() == last
-  }
-
-  var numeral = try parse_unsigned(bare, outer_sign else inner_sign, profile)
-  numeral.is_percentage = is_percentage
-  numeral.has_dot_after_letter = inner.starts_with(".")
-    and trimmed.strip_suffix(inner) is some(symbol)
-    and ends_in_letter(symbol)
-  numeral
+  parse_unsigned(trim_gaps(unsigned), around, profile)
 }
 
-fn parse_unsigned(text: Str, sign: Sign?, profile: Profile) -> Numeral? {
+fn parse_unsigned(text: Str, around: Surroundings, profile: Profile) -> Numeral? {
   claim if result is some(numeral) {
     is_bare_number(text) and numeral.has_digits_of(text, profile)
   }
@@ -125,12 +113,15 @@ fn parse_unsigned(text: Str, sign: Sign?, profile: Profile) -> Numeral? {
 
   (whole, has_stray_mark) = try join_groups(grouped, profile)
   Numeral {
-    is_negative: sign is some(:minus | :minus_at_the_end),
+    is_negative: around.sign is some(:minus | :minus_at_the_end),
     whole,
     decimals,
     exponent,
+    is_percentage: around.is_percentage,
     has_stray_mark,
-    has_dash_for_cents: sign == :minus_at_the_end and text.ends_with(profile.decimal_mark.symbol),
+    has_dash_for_cents: around.sign == :minus_at_the_end
+      and text.ends_with(profile.decimal_mark.symbol),
+    has_dot_after_letter: around.has_dot_after_letter,
   }
 }
 
@@ -201,29 +192,38 @@ fn cut_amount_sign(text: Str, profile: Profile) -> (Sign?, Str) {
   cut_sign(text)
 }
 
-// Returns whether the unit is a percent sign, and the text without it.
-fn cut_unit(text: Str, profile: Profile) -> (Bool, Str) {
+// Returns the unit, and the text without it.
+fn cut_unit(text: Str, profile: Profile) -> (Unit, Str) {
   claim is_around(text, result.1, profile)
-  claim if result.0 { text.has('%') }
+  claim if result.0 is :percent { text.has('%') }
   claim text.ends_with(result.1)
     or text.ends_with("%")
     or any symbol in profile.currency_symbols { not symbol.is_empty() and text.ends_with(symbol) }
 
-  if strip_either_end(text, "%") is some(rest) { return (true, rest) }
+  if (text.strip_prefix("%") else text.strip_suffix("%")) is some(rest) { return (:percent, rest) }
 
   // The longest symbol that fits is the unit, since $ also fits where R$ does.
-  var shortest = text
+  var longest: Str = ""
   for symbol in profile.currency_symbols {
-    if strip_either_end(text, symbol) is some(rest) and rest.size < shortest.size {
-      shortest = rest
+    if symbol.size > longest.size and (text.starts_with(symbol) or text.ends_with(symbol)) {
+      longest = symbol
     }
   }
 
-  (false, shortest)
+  if longest.is_empty() { return (:absent, text) }
+  if text.strip_prefix(longest) is some(rest) { return (:symbol_before(longest), rest) }
+  (:symbol_after(longest), text.trim_suffix(longest))
 }
 
-fn strip_either_end(text: Str, part: Str) -> Str? {
-  text.strip_prefix(part) else text.strip_suffix(part)
+// Whether a letter of the symbol comes straight before the number, as in Rs.500.
+fn Unit.has_letter_before(self, number: Str) -> Bool {
+  match self {
+    :absent | :percent => false
+    :symbol_before(symbol) => ends_in_letter(symbol)
+
+    // Only a symbol that repeats the number can have such a letter, as x.5 does in .5x.5.
+    :symbol_after(symbol) => symbol.strip_suffix(number) is some(start) and ends_in_letter(start)
+  }
 }
 
 // An exponent that's clamped is still far outside an importer's range, so it has the same effect.

@@ -60,6 +60,7 @@ test "an amount is guarded for the dot after its symbol's last letter" {
     ("(Rs.500)", with_rupees, "-0.5"),
     ("Rs.500-", with_rupees, "-0.5"),
     ("Rs.126", Profile { ..with_rupees, precision: 2 }, "0.13"),
+    (".5x.5", Profile { ..with_rupees, currency_symbols: ["x.5"] }, "0.5"),
   )
   expect_guarded(cell, profile, each(Column.all), "the number {value}", for_its_dot)
 }
