@@ -58,16 +58,12 @@ pub fn read_number(text: Str, profile: Profile) -> Number? {
 
   spelled = kept.spelled()
   value = sign + spelled
-  harm: Harm? = if numeral.has_stray_mark {
-    :mark_misread
-  } else if kept == zero and exact != zero {
-    :underflowed
-  } else if numeral.digits_that_stay_whole().trim_chars("0").size > profile.precision {
-    :rounded
-  } else if numeral.has_dash_for_cents {
-    :dash_misread
-  } else if numeral.has_dot_after_letter {
-    :dot_misread
+
+  // The order matters. Only the first harm that applies is kept, and it's the reason that a user
+  // gets. A numeric column puts up with any that `keeps_number`, so those have to come last, or
+  // 007,- would go unguarded there.
+  harm: Harm? = if harm_to_value(numeral, exact, kept, profile) is some(serious) {
+    serious
   } else if kept != exact {
     :decimals_rounded
   } else if numeral.whole.size > 1 and numeral.whole.starts_with("0") {
@@ -81,6 +77,25 @@ pub fn read_number(text: Str, profile: Profile) -> Number? {
   }
 
   Number { value, harm }
+}
+
+// Returns the worst harm, short of overflow, that makes it another number than was written.
+fn harm_to_value(numeral: Numeral, exact: Magnitude, kept: Magnitude, profile: Profile) -> Harm? {
+  claim if result is some(harm) { not harm.keeps_number }
+
+  if numeral.has_stray_mark {
+    :mark_misread
+  } else if kept == zero and exact != zero {
+    :underflowed
+  } else if numeral.digits_that_stay_whole().trim_chars("0").size > profile.precision {
+    :rounded
+  } else if numeral.has_dash_for_cents {
+    :dash_misread
+  } else if numeral.has_dot_after_letter {
+    :dot_misread
+  } else {
+    none
+  }
 }
 
 // An importer has its own format for anything else, even an exponent that's written as in `value`.

@@ -44,6 +44,24 @@ test "a number may be too large or too small to keep" {
   expect outcome(each("1e-308", "-1e-99999999999999999999999")) == ("0", :underflowed)
 }
 
+test "a number that would suffer in two ways has the worse harm" {
+  profile = Profile { ..usual, precision: 3, shown_width: 2, currency_symbols: ["Rs"] }
+  (text, harm) = each<(Text, Harm)>(
+    ("0,125e400", :overflowed),     // It has a stray group mark too.
+    ("0,125e-400", :mark_misread),  // It underflows too.
+    ("1234,567", :mark_misread),    // It's rounded too.
+    ("1234e-400", :underflowed),    // It has too many digits too.
+    ("Rs.5e-400", :underflowed),    // Its dot is misread too.
+    ("1234.-", :rounded),           // Its dash is misread too.
+    ("007.-", :dash_misread),       // It has leading zeros too.
+    ("Rs.1234", :dot_misread),      // Its decimals are rounded too.
+    ("01.234", :decimals_rounded),  // It has a leading zero too.
+    ("01.0", :zeros_dropped),       // It's reformatted too.
+    ("+123", :reformatted),         // It's too long to show too.
+  )
+  expect outcome(text, profile).1 == harm
+}
+
 test "only the profile's mark starts the decimals" {
   comma = Profile { ..usual, decimal_mark: :comma }
   expect outcome("-1,5", comma) == ("-1.5", none)
