@@ -83,16 +83,16 @@ pub proof fn a_full_width_sign_at_the_front_stands_alone(
 }
 
 proof fn padding_keeps_the_number(cell: Str, profile: Profile) {
-  spec unmarked = cell.trim_prefix("\u{feff}")
+  spec without_bom = cell.trim_prefix("\u{feff}")
 
   claim every number: Str {
-    if is_the_number_in(number, unmarked.trim(), profile) {
+    if is_the_number_in(number, without_bom.trim(), profile) {
       is_the_number_in(number, cell, profile)
     }
   }
 
-  prove is_around_at(unmarked, unmarked.trim(), spaces_from(unmarked, 0), profile)
-  around_is_transitive(cell, unmarked, unmarked.trim(), profile)
+  prove is_around_at(without_bom, without_bom.trim(), spaces_from(without_bom, 0), profile)
+  around_is_transitive(cell, without_bom, without_bom.trim(), profile)
 }
 
 proof fn skipping_stops_at_the_front(text: Str, at: Size) {
@@ -407,7 +407,7 @@ pub proof fn an_unguarded_date_keeps_its_year_and_its_day(
 
 // It's kept apart from `Notation.counts_as_empty`, to check it.
 spec fn is_missing(cell: Str, column: Column, notation: Notation) -> Bool {
-  column is :numeric | :date and any mark in notation.missing_marks { mark == cell }
+  column is :numeric | :date and any listed in notation.missing_marks { listed == cell }
 }
 
 pub proof fn a_notation_only_guards_a_value_that_would_be_misread(
@@ -487,7 +487,7 @@ pub proof fn no_table_lists_a_missing_value_as_a_misfit(
   claim every misfit in guard_rows(rows, profile, columns, notation, header_rows).misfits {
     cell = rows[misfit.row][misfit.column]
     if guard(cell, profile, misfit.kind, notation) returns _ {
-      every mark in notation.missing_marks { mark != cell }
+      every listed in notation.missing_marks { listed != cell }
     }
   }
 }
@@ -504,18 +504,18 @@ pub proof fn no_header_is_a_misfit(
   }
 }
 
-// Even a missing value keeps its text and its rescue, so no mark can let a formula through.
-pub proof fn marks_change_nothing_but_whether_a_missing_value_is_a_misfit(
+// Even a missing value keeps its text and its rescue, so listing one can't let a formula through.
+pub proof fn listing_missing_values_only_takes_them_off_the_misfits(
   cell: Str,
   profile: Profile,
   column: Column,
   notation: Notation,
 ) {
   spec safe = guard(cell, profile, column, notation)
-  spec unmarked = guard(cell, profile, column, Notation { ..notation, missing_marks: [] })
+  spec with_none_listed = guard(cell, profile, column, Notation { ..notation, missing_marks: [] })
 
-  claim safe.text == unmarked.text and safe.rescue == unmarked.rescue
-  claim if not is_missing(cell, column, notation) { safe == unmarked }
+  claim safe.text == with_none_listed.text and safe.rescue == with_none_listed.rescue
+  claim if not is_missing(cell, column, notation) { safe == with_none_listed }
 }
 
 // A minus and some digits, and then perhaps a decimal mark and any number of digits.
@@ -553,7 +553,7 @@ proof fn plain_negatives_are_numerals(cell: Str, whole_digits: Size, profile: Pr
       and numeral.decimals.size <= max(cell.size - whole_digits - 2, 0)
       and numeral.exponent == 0
       and not numeral.is_percentage
-      and not numeral.has_stray_mark
+      and not numeral.has_stray_group_mark
       and not numeral.has_dash_for_cents
       and not numeral.has_dot_after_letter
   }

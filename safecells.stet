@@ -43,7 +43,7 @@ pub fn predict(cell: Str, profile: Profile) -> Reading { reading.read_cell(cell,
 
 // Returns the cell with a guard if it needs one, and otherwise unchanged. In a numeric or date
 // column, `notation` says what the cell means, and it's guarded if it would arrive as another
-// value. A missing value is never a misfit, but it's still guarded if it would suffer, since a mark
+// value. A missing value is never a misfit, but it's still guarded if it would suffer, since one
 // such as =NA() would run like any other formula.
 pub fn guard(
   cell: Str,

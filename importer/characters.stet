@@ -4,14 +4,14 @@ import unicode
 
 pub fn has_only_digits(text: Str) -> Bool { text.bytes.all(byte => byte.is_digit()) }
 
-// A mark, such as an accent or a vowel sign, is part of the character before it.
-pub fn is_mark(char: Char) -> Bool {
+// A combining character, such as an accent or a vowel sign, is part of the one before it.
+pub fn is_combining(char: Char) -> Bool {
   unicode.category(char) is :nonspacing_mark | :spacing_mark | :enclosing_mark
 }
 
 pub fn ends_in_letter(text: Str) -> Bool {
-  (unmarked, _) = unicode.split_suffix_where(text, is_mark)
-  not unicode.split_suffix_where(unmarked, unicode.is_letter).1.is_empty()
+  (base, _) = unicode.split_suffix_where(text, is_combining)
+  not unicode.split_suffix_where(base, unicode.is_letter).1.is_empty()
 }
 
 // A gap is a space, or one of the no-break spaces that formatters put inside amounts and times.

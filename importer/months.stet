@@ -3,7 +3,7 @@
 import time
 import unicode
 import ./characters { is_date_punctuation }
-import ./names { has_letters, skip_shared_start, starts_differ_in_ascii }
+import ./names { has_chars_at_least, skip_shared_start, starts_differ_in_ascii }
 import ./profile { MonthNames, Profile }
 
 const shortest_abbreviation = 3
@@ -65,7 +65,7 @@ fn MonthWord.could_mean(self, other: MonthWord) -> Bool {
 }
 
 fn MonthWord.is_abbreviation(self) -> Bool {
-  not @is_whole_name and has_letters(@text, shortest_abbreviation)
+  not @is_whole_name and has_chars_at_least(@text, shortest_abbreviation)
 }
 
 spec fn MonthSearch.names_left(self) -> Int { 12 * @languages_left.size + 13 - @next_month }

@@ -2,11 +2,11 @@
 // and nor do a Greek letter's accent and diaeresis, since Greek capitals drop their accents.
 
 import unicode
-import ./characters { is_mark }
+import ./characters { is_combining }
 
 // Returns what's left of each after the start that they share.
 pub fn skip_shared_start(text: Str, word: Str) -> (Str, Str) {
-  var text_left = Letters { rest: text }, word_left = Letters { rest: word }
+  var text_left = ComparedChars { rest: text }, word_left = ComparedChars { rest: word }
   loop {
     decreases word_left.rest.size
 
@@ -25,20 +25,20 @@ pub fn starts_differ_in_ascii(text: Str, word: Str) -> Bool {
   first <= '~' and wanted <= '~' and first.lower_ascii() != wanted.lower_ascii()
 }
 
-// Whether it has that many characters, not counting those that make no difference.
-pub fn has_letters(word: Str, count: Size) -> Bool {
-  var letters = Letters { rest: word }
+// Any character counts, even a digit, a dot or a space, apart from a Greek letter's accents.
+pub fn has_chars_at_least(word: Str, count: Size) -> Bool {
+  var chars = ComparedChars { rest: word }
   for _ in 0..count {
-    if letters.next() is none { return false }
+    if chars.next() is none { return false }
   }
 
   true
 }
 
 // Goes through a text's characters as they're compared.
-data Letters { rest: Str, is_in_greek_letter: Bool = false }
+data ComparedChars { rest: Str, is_in_greek_letter: Bool = false }
 
-inline fn Letters.next(edit self) -> Char? {
+inline fn ComparedChars.next(edit self) -> Char? {
   claim result is none or @rest.size < old @rest.size
 
   char = try @rest.next_char()
@@ -54,11 +54,11 @@ inline fn Letters.next(edit self) -> Char? {
 
 // Skips the accents that follow a Greek letter, and returns it without its own. Any other character
 // is returned as it is.
-fn Letters.drop_greek_accents(edit self, char: Char) -> Char {
+fn ComparedChars.drop_greek_accents(edit self, char: Char) -> Char {
   claim @rest.size <= old @rest.size
 
-  // Another mark, such as a breathing, may stand between a letter and its accent.
-  @is_in_greek_letter = is_greek_letter(char) or (@is_in_greek_letter and is_mark(char))
+  // Another combining character, such as a breathing, may stand between a letter and its accent.
+  @is_in_greek_letter = is_greek_letter(char) or (@is_in_greek_letter and is_combining(char))
   if not @is_in_greek_letter { return char }
   @rest = unicode.split_prefix_where(@rest, is_greek_accent).1
   if char is 'α'..='ω' { char } else { unaccented.get(char) else char }

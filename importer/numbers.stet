@@ -11,7 +11,7 @@ const max_power = 307
 // Beyond this power of ten, a value is spelled with an exponent and not with zeros.
 const max_spelled_power = 24
 
-// `value` is the number that the importer keeps, written with a point whatever the profile's mark.
+// `value` is the number that the importer keeps, written with a point under every profile.
 // `harm` is the worst that happens to it, or none if it's shown just as it was written.
 pub data Number { value: Text, harm: Harm? }
 
@@ -24,7 +24,7 @@ const zero = Magnitude { digits: "", power: 0 }
 pub fn read_number(text: Str, profile: Profile) -> Number? {
   claim if parse_numeral(text, profile) is some(written)
       and written.exponent == 0
-      and not written.has_stray_mark
+      and not written.has_stray_group_mark
       and not written.has_dash_for_cents
       and not written.has_dot_after_letter
       and written.whole.size <= min(profile.precision, max_power) {
@@ -38,7 +38,7 @@ pub fn read_number(text: Str, profile: Profile) -> Number? {
     parse_numeral(text, profile) is some(written)
       and if number.harm?.keeps_number else true {
         fit_in(written.digits_that_stay_whole(), profile.precision)
-          and not written.has_stray_mark
+          and not written.has_stray_group_mark
           and not written.has_dash_for_cents
       }
   }
@@ -83,7 +83,7 @@ pub fn read_number(text: Str, profile: Profile) -> Number? {
 fn harm_to_value(numeral: Numeral, exact: Magnitude, kept: Magnitude, profile: Profile) -> Harm? {
   claim if result is some(harm) { not harm.keeps_number }
 
-  if numeral.has_stray_mark {
+  if numeral.has_stray_group_mark {
     :mark_misread
   } else if kept == zero and exact != zero {
     :underflowed

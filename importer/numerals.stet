@@ -9,7 +9,7 @@ import ./spelling {
   is_exponent, is_round_price, is_the_number_in, whole_digits_of,
 }
 
-const exponent_marks = ascii_set("eE")
+const exponent_letters = ascii_set("eE")
 
 pub type Exponent = Int where -(1 << 56) <= it <= 1 << 56  // A Size, with either sign.
 
@@ -25,7 +25,7 @@ pub data Numeral {
   is_percentage: Bool,
 
   // Whether a group mark stood where nobody would put one, as in 3.14159 under a decimal comma.
-  has_stray_mark: Bool,
+  has_stray_group_mark: Bool,
 
   // Whether its minus stands where the decimals would, as in 500,- for 500 and no cents.
   has_dash_for_cents: Bool,
@@ -105,28 +105,29 @@ fn parse_unsigned(text: Str, around: Surroundings, profile: Profile) -> Numeral?
     is_bare_number(text) and numeral.has_digits_of(text, profile)
   }
 
-  (mantissa, after_e) = text.cut_in(exponent_marks)
-  (grouped, after_mark) = mantissa.cut(profile.decimal_mark.byte)
+  (mantissa, after_e) = text.cut_in(exponent_letters)
+  (grouped, after_decimal_mark) = mantissa.cut(profile.decimal_mark.byte)
   exponent = if after_e is some(written) { try parse_exponent(written) } else { 0 }
-  decimals = after_mark else ""
+  decimals = after_decimal_mark else ""
   if not has_only_digits(decimals) or (grouped.is_empty() and decimals.is_empty()) { return none }
 
-  (whole, has_stray_mark) = try join_groups(grouped, profile)
+  (whole, has_stray_group_mark) = try join_groups(grouped, profile)
   Numeral {
     is_negative: around.sign is some(:minus | :minus_at_the_end),
     whole,
     decimals,
     exponent,
     is_percentage: around.is_percentage,
-    has_stray_mark,
+    has_stray_group_mark,
     has_dash_for_cents: around.sign == :minus_at_the_end
       and text.ends_with(profile.decimal_mark.symbol),
     has_dot_after_letter: around.has_dot_after_letter,
   }
 }
 
-// Returns the digits, and whether a mark was stray. Importers accept a mark wherever at least three
-// digits follow it. Indian groups have to be exact: one or two digits, then pairs, and then three.
+// Returns the digits, and whether a group mark was stray. Importers accept one wherever at least
+// three digits follow it. Indian groups have to be exact: one or two digits, then pairs, and then
+// three.
 fn join_groups(grouped: Str, profile: Profile) -> (Text, Bool)? {
   claim if result is not none {
     every byte in grouped.bytes { is_digit_or_mark(byte) }
@@ -141,7 +142,7 @@ fn join_groups(grouped: Str, profile: Profile) -> (Text, Bool)? {
   if has_only_digits(grouped) { return (grouped, false) }
   if not has_only_digits(grouped.first_chars(1)) { return none }
 
-  var digits = "", group_size = 0, has_stray_mark = grouped.starts_with("0")
+  var digits = "", group_size = 0, has_stray_group_mark = grouped.starts_with("0")
   var fits_thousands = true, fits_indian = profile.reads_indian_grouping
   spec var done = grouped.bytes[..0]
   for char in grouped.chars {
@@ -160,7 +161,7 @@ fn join_groups(grouped: Str, profile: Profile) -> (Text, Bool)? {
     if char.is_digit() {
       digits.push_char(char)
       group_size += 1
-      if group_size > 3 { has_stray_mark = true }
+      if group_size > 3 { has_stray_group_mark = true }
     } else if profile.is_group_mark(char) {
       fits_thousands = fits_thousands and (group_size >= 3 or is_first_group)
       fits_indian = fits_indian and (group_size == 2 or (group_size == 1 and is_first_group))
@@ -172,7 +173,7 @@ fn join_groups(grouped: Str, profile: Profile) -> (Text, Bool)? {
   }
 
   fits = (fits_thousands and group_size >= 3) or (fits_indian and group_size == 3)
-  if fits { (digits, has_stray_mark) } else { none }
+  if fits { (digits, has_stray_group_mark) } else { none }
 }
 
 fn cut_sign(text: Str) -> (Sign?, Str) {

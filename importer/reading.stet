@@ -60,10 +60,10 @@ pub fn read_cell(cell: Str, profile: Profile) -> Prediction {
     return Prediction { reading: :formula }
   }
 
-  // Any cell might be the first in its file, where this mark would be dropped.
-  unmarked = cell.trim_prefix(byte_order_mark)
+  // Any cell might be the first in its file, where a byte-order mark would be dropped.
+  without_bom = cell.trim_prefix(byte_order_mark)
 
-  bare = unmarked.trim()
+  bare = without_bom.trim()
   if read_number(bare, profile) is some(number) {
     was_padded = bare != cell
     return Prediction {
@@ -83,7 +83,7 @@ pub fn read_cell(cell: Str, profile: Profile) -> Prediction {
   if is_one_of(bare, profile.true_words) { return Prediction { reading: :boolean(true) } }
   if is_one_of(bare, profile.false_words) { return Prediction { reading: :boolean(false) } }
   if is_one_of(bare, profile.error_words) { return Prediction { reading: :error_value } }
-  Prediction { reading: :text(if profile.trims_spaces { bare } else { unmarked }) }
+  Prediction { reading: :text(if profile.trims_spaces { bare } else { without_bom }) }
 }
 
 fn read_date_or_time(text: Str, profile: Profile) -> Prediction? {

@@ -8,7 +8,7 @@ pub spec fn is_the_number_in(number: [u8], text: [u8], profile: Profile) -> Bool
   is_bare_number(number) and is_around(text, number, profile)
 }
 
-// Digits and marks, and then perhaps an E and an exponent.
+// Digits with decimal and group marks, and then perhaps an E and an exponent.
 pub spec fn is_bare_number(text: [u8]) -> Bool {
   end = mantissa_of(text).size
   (any at in 0..end { '0' <= text[at] <= '9' })
@@ -22,11 +22,11 @@ pub spec fn mantissa_of(number: [u8]) -> [u8] {
 
 // The digits on each side of the decimal mark.
 pub spec fn whole_digits_of(number: [u8], profile: Profile) -> [u8] {
-  mantissa_of(number).cut(mark_of(profile)).0.filter(byte => '0' <= byte <= '9')
+  mantissa_of(number).cut(decimal_mark_of(profile)).0.filter(byte => '0' <= byte <= '9')
 }
 
 pub spec fn decimals_of(number: [u8], profile: Profile) -> [u8] {
-  mantissa_of(number).cut(mark_of(profile)).1 else []
+  mantissa_of(number).cut(decimal_mark_of(profile)).1 else []
 }
 
 pub spec fn exponent_of(number: [u8]) -> Int {
@@ -41,14 +41,14 @@ pub spec fn exponent_of(number: [u8]) -> Int {
 // Whether it ends in the decimal mark and a dash, and neither is the end of a currency symbol, as
 // the dot of "20 Fr.-" is.
 pub spec fn is_round_price(text: [u8], profile: Profile) -> Bool {
-  text is [.., mark, '-']
-    and mark == mark_of(profile)
+  text is [.., before_dash, '-']
+    and before_dash == decimal_mark_of(profile)
     and every symbol in profile.currency_symbols {
       symbol.is_empty() or not (text.ends_with(symbol) or text[..text.size - 1].ends_with(symbol))
     }
 }
 
-spec fn mark_of(profile: Profile) -> u8 {
+spec fn decimal_mark_of(profile: Profile) -> u8 {
   if profile.decimal_mark is :point { '.' } else { ',' }
 }
 

@@ -40,7 +40,7 @@ test "a grouped amount fares as it would without its marks, unless one is stray"
   for sizes in all_shapes() {
     whole = first_digit + sizes.map(size => "1".repeat(size)).join(mark.text)[1..]
     cell = before + whole + after
-    unmarked = before + whole.replace(mark.text, "") + after
+    ungrouped = before + whole.replace(mark.text, "") + after
     harm = guard(cell, profile, :numeric).rescue?.harm
     is_grouped =
       sizes[1..].all(size => size >= 3) or (profile.reads_indian_grouping and is_indian(sizes))
@@ -50,8 +50,8 @@ test "a grouped amount fares as it would without its marks, unless one is stray"
     } else if first_digit == "0" or sizes.any(size => size > 3) {
       expect (cell, harm) == (cell, :mark_misread)
     } else {
-      expect (cell, harm) == (cell, guard(unmarked, profile, :numeric).rescue?.harm)
-      expect "{predict(cell, profile)}" == "{predict(unmarked, profile)}"
+      expect (cell, harm) == (cell, guard(ungrouped, profile, :numeric).rescue?.harm)
+      expect "{predict(cell, profile)}" == "{predict(ungrouped, profile)}"
     }
   }
 }
