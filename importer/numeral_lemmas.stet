@@ -11,7 +11,7 @@ proof fn cuts_leave_the_number(text: Str, profile: Profile) {
   spec unsigned = cut_amount_sign(trim_gaps(inner), profile).1
   spec bare = trim_gaps(unsigned)
 
-  claim if unit is :percent { with_unit.has('%') }
+  claim if unit is :percent { text.has('%') } by { prove with_unit.has('%') }
   claim is_around(text, bare, profile) by {
     around_is_transitive(text, with_unit, trimmed, profile)
     around_is_transitive(text, trimmed, inner, profile)

@@ -105,6 +105,15 @@ fn parse_unsigned(text: Str, around: Surroundings, profile: Profile) -> Numeral?
     is_bare_number(text) and numeral.has_digits_of(text, profile)
   }
 
+  // This is what `parse_amount` needs for a round price.
+  claim if result is some(numeral) {
+    text.bytes is [.., last]
+      and last != '-'
+      and if last == profile.decimal_mark.byte and around.sign == :minus_at_the_end {
+        numeral.has_dash_for_cents
+      }
+  }
+
   (mantissa, after_e) = text.cut_in(exponent_letters)
   (grouped, after_decimal_mark) = mantissa.cut(profile.decimal_mark.byte)
   exponent = if after_e is some(written) { try parse_exponent(written) } else { 0 }
