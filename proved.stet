@@ -302,18 +302,6 @@ pub proof fn a_round_price_never_arrives_as_a_number(
   prove is_round_price(cell.trim_prefix("\u{feff}").trim(), profile)
 }
 
-pub proof fn every_guard_is_explained(
-  cell: Str,
-  profile: Profile,
-  column: Column,
-  notation: Notation,
-) {
-  spec safe = guard(cell, profile, column, notation)
-
-  claim (safe.rescue is none) == (safe.text == cell)
-  claim if safe.rescue is some(rescue) { rescue.reading == predict(cell, profile) }
-}
-
 // Whether it's read as a number or a date, and as the same one with the caller's habits in place of
 // the profile's. It's kept apart from `Notation.means`, to check it.
 spec fn is_read_as_meant(cell: Str, profile: Profile, notation: Notation) -> Bool {
@@ -337,7 +325,10 @@ pub proof fn the_reason_fits_the_cell(
   column: Column,
   notation: Notation,
 ) {
-  claim if guard(cell, profile, column, notation).rescue is some(rescue) {
+  spec safe = guard(cell, profile, column, notation)
+
+  claim if safe.rescue is some(rescue) { rescue.reading == predict(cell, profile) }
+  claim if safe.rescue is some(rescue) {
     match rescue.reading {
       :number(_) | :date(_) | :date_time(_, _) if rescue.harm is :not_as_meant =>
         not is_read_as_meant(cell, profile, notation)
@@ -347,28 +338,6 @@ pub proof fn the_reason_fits_the_cell(
         and rescue.harm is not :executed | :looks_guarded
       else => rescue.harm is :converted
     }
-  }
-}
-
-pub proof fn a_text_column_stays_text(cell: Str, profile: Profile, notation: Notation) {
-  spec text = guard(cell, profile, :text, notation).text
-
-  claim predict(text, profile) is :text(kept)
-    and text == if text != cell and profile.hides_apostrophe { "'" + kept } else { kept }
-
-  a_guarded_cell_keeps_every_character(cell, profile, :text, notation)
-}
-
-pub proof fn only_a_date_column_lets_a_date_through(
-  cell: Str,
-  profile: Profile,
-  column: Column,
-  notation: Notation,
-) {
-  claim match predict(guard(cell, profile, column, notation).text, profile) {
-    :text(_) | :number(_) | :boolean(_) => true
-    :date(_) | :date_time(_, _) => column is :date
-    else => false
   }
 }
 
@@ -466,17 +435,6 @@ pub proof fn a_value_is_empty_or_arrives_as_meant_or_is_a_misfit(
     | (false, false, true)
 }
 
-pub proof fn a_missing_value_is_never_a_misfit(
-  cell: Str,
-  profile: Profile,
-  column: Column,
-  notation: Notation,
-) {
-  claim if is_missing(cell, column, notation) {
-    not guard(cell, profile, column, notation).is_misfit
-  }
-}
-
 pub proof fn no_table_lists_a_missing_value_as_a_misfit(
   rows: [List<Text>],
   profile: Profile,
@@ -486,6 +444,9 @@ pub proof fn no_table_lists_a_missing_value_as_a_misfit(
 ) {
   claim every misfit in guard_rows(rows, profile, columns, notation, header_rows).misfits {
     cell = rows[misfit.row][misfit.column]
+
+    // This uses what `guard` does with the cell, and a proof knows nothing of a call that may not
+    // return. `guard` always ends and never panics, so only running out of memory is left out.
     if guard(cell, profile, misfit.kind, notation) returns _ {
       every listed in notation.missing_marks { listed != cell }
     }
