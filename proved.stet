@@ -1,4 +1,7 @@
-// The package's promises, stated of its public functions. Users can't import this file.
+// The package's promises, stated of its public functions. They're in the order of README.md's
+// "What's proved", which names each one. Users can't import this file.
+
+part proofs/lemmas
 
 import unicode
 import ./importer/characters { is_unseen, skip_invisible }
@@ -11,6 +14,8 @@ import ./importer/spelling {
 }
 import ./safecells { Column, Notation, Profile, guard, guard_rows, predict, restore, restore_rows }
 
+// ---- The three promises of SPEC.md ----
+
 pub proof fn nothing_is_read_as_a_formula(
   cell: Str,
   profile: Profile,
@@ -19,6 +24,67 @@ pub proof fn nothing_is_read_as_a_formula(
 ) {
   claim predict(guard(cell, profile, column, notation).text, profile) is not :formula
 }
+
+pub proof fn a_guarded_cell_keeps_every_character(
+  cell: Str,
+  profile: Profile,
+  column: Column,
+  notation: Notation,
+) {
+  spec safe = guard(cell, profile, column, notation)
+
+  claim if safe.text != cell {
+    predict(safe.text, profile) is :text(kept)
+      and safe.text == if profile.hides_apostrophe { "'" + kept } else { kept }
+  }
+}
+
+pub proof fn restoring_undoes_guarding(
+  cell: Str,
+  profile: Profile,
+  column: Column,
+  notation: Notation,
+) {
+  claim restore(guard(cell, profile, column, notation).text) == cell
+}
+
+pub proof fn restoring_undoes_guarding_rows(
+  rows: [List<Text>],
+  profile: Profile,
+  columns: [Column],
+  notation: Notation,
+  header_rows: Size,
+) {
+  claim restore_rows(guard_rows(rows, profile, columns, notation, header_rows).rows) == rows
+}
+
+// A minus and some digits, and then perhaps a decimal mark and any number of digits.
+spec fn is_plain_negative(cell: Str, whole_digits: Int, profile: Profile) -> Bool {
+  1 <= whole_digits < cell.size and cell[0] == '-' and every at in 1..cell.size {
+    if at == whole_digits + 1 {
+      cell[at] == if profile.decimal_mark is :point { '.' } else { ',' }
+    } else {
+      '0' <= cell[at] <= '9'
+    }
+  }
+}
+
+// However precise an importer is, a number of more than 307 digits may overflow, and one with more
+// than 307 decimals may be too small to hold.
+pub proof fn negative_numbers_are_left_alone(cell: Str, whole_digits: Size, profile: Profile) {
+  require is_plain_negative(cell, whole_digits, profile)
+  require whole_digits <= min(profile.precision, 307)
+
+  spec safe = guard(cell, profile, :numeric)
+  spec decimals = cell.size - whole_digits - 2
+
+  claim safe.text == cell or (decimals > 307 and safe.rescue?.harm == :underflowed)
+
+  plain_negatives_are_numerals(cell, whole_digits, profile)
+  prove cell.trim() == cell
+}
+
+// ---- Formulas ----
 
 // Whether there are only invisible characters before the byte at `at`, or none at all.
 spec fn is_at_the_front(text: [u8], at: Int) -> Bool {
@@ -82,26 +148,7 @@ pub proof fn a_full_width_sign_at_the_front_stands_alone(
   skipping_stops_at_the_front(cell, at)
 }
 
-proof fn padding_keeps_the_number(cell: Str, profile: Profile) {
-  spec without_bom = cell.trim_prefix("\u{feff}")
-
-  claim every number: Str {
-    if is_the_number_in(number, without_bom.trim(), profile) {
-      is_the_number_in(number, cell, profile)
-    }
-  }
-
-  prove is_around_at(without_bom, without_bom.trim(), spaces_from(without_bom, 0), profile)
-  around_is_transitive(cell, without_bom, without_bom.trim(), profile)
-}
-
-proof fn skipping_stops_at_the_front(text: Str, at: Size) {
-  claim if is_at_the_front(text, at)
-      and utf8_whole(text, at)
-      and not is_unseen(utf8_point(text, at)) {
-    skip_invisible(text).bytes == text.bytes[at..]
-  }
-}
+// ---- Guards ----
 
 // Whether it ends in white space and then any number of backticks, or none.
 spec fn ends_in_space_or_closed(cell: [u8]) -> Bool {
@@ -126,20 +173,6 @@ pub proof fn a_guard_is_an_apostrophe_and_seldom_a_backtick(
   }
 }
 
-pub proof fn a_guarded_cell_keeps_every_character(
-  cell: Str,
-  profile: Profile,
-  column: Column,
-  notation: Notation,
-) {
-  spec safe = guard(cell, profile, column, notation)
-
-  claim if safe.text != cell {
-    predict(safe.text, profile) is :text(kept)
-      and safe.text == if profile.hides_apostrophe { "'" + kept } else { kept }
-  }
-}
-
 // An importer that shows the apostrophe treats a guarded cell like any other text. This holds even
 // if `predict` is wrong about that.
 pub proof fn trimming_takes_nothing_from_a_guarded_cell(
@@ -155,25 +188,6 @@ pub proof fn trimming_takes_nothing_from_a_guarded_cell(
   claim if text != cell { text.trim() == text }
 }
 
-pub proof fn restoring_undoes_guarding(
-  cell: Str,
-  profile: Profile,
-  column: Column,
-  notation: Notation,
-) {
-  claim restore(guard(cell, profile, column, notation).text) == cell
-}
-
-pub proof fn restoring_undoes_guarding_rows(
-  rows: [List<Text>],
-  profile: Profile,
-  columns: [Column],
-  notation: Notation,
-  header_rows: Size,
-) {
-  claim restore_rows(guard_rows(rows, profile, columns, notation, header_rows).rows) == rows
-}
-
 pub proof fn harmless_text_is_left_alone(
   cell: Str,
   profile: Profile,
@@ -184,6 +198,8 @@ pub proof fn harmless_text_is_left_alone(
     guard(cell, profile, column, notation).text == cell
   }
 }
+
+// ---- Cells with no guard ----
 
 pub proof fn an_unguarded_cell_arrives_as_written_or_as_a_number_or_date(
   cell: Str,
@@ -208,6 +224,23 @@ pub proof fn an_unguarded_cell_arrives_as_written_or_as_a_number_or_date(
       }
       :date(_) | :date_time(_, _) => column is :date and read_cell(cell, profile).is_full_date
       else => false
+    }
+  }
+}
+
+// This holds even if the model is wrong about which dates are full. Otherwise a date would depend
+// on the year that the file is opened in, or its time would carry it into another day.
+pub proof fn an_unguarded_date_keeps_its_year_and_its_day(
+  cell: Str,
+  profile: Profile,
+  column: Column,
+  notation: Notation,
+) {
+  claim if guard(cell, profile, column, notation).text == cell {
+    match predict(cell, profile) {
+      :date(date) => date.year is not none
+      :date_time(date, time) => date.year is not none and time.hours < 24
+      else => true
     }
   }
 }
@@ -280,14 +313,6 @@ pub proof fn no_code_loses_a_digit(
   prove cell.trim_prefix("\u{feff}").trim() == cell
 }
 
-proof fn digits_are_a_numeral(cell: Str, profile: Profile) {
-  require not cell.is_empty(), every byte in cell.bytes { '0' <= byte <= '9' }
-
-  claim if parse_numeral(cell, profile) returns found {
-    found is some(numeral) and numeral.whole == cell
-  }
-}
-
 // This looks at the cell itself, so it holds even if `predict` is wrong about what's a sign.
 pub proof fn a_round_price_never_arrives_as_a_number(
   cell: Str,
@@ -301,6 +326,8 @@ pub proof fn a_round_price_never_arrives_as_a_number(
 
   prove is_round_price(cell.trim_prefix("\u{feff}").trim(), profile)
 }
+
+// ---- Meanings and misfits ----
 
 // Whether it's read as a number or a date, and as the same one with the caller's habits in place of
 // the profile's. It's kept apart from `Notation.means`, to check it.
@@ -319,7 +346,32 @@ spec fn is_read_as_meant(cell: Str, profile: Profile, notation: Notation) -> Boo
   }
 }
 
-pub proof fn the_reason_fits_the_cell(
+// It's kept apart from `Notation.counts_as_empty`, to check it.
+spec fn is_missing(cell: Str, column: Column, notation: Notation) -> Bool {
+  column is :numeric | :date and any listed in notation.missing_marks { listed == cell }
+}
+
+pub proof fn a_value_is_empty_or_arrives_as_meant_or_is_a_misfit(
+  cell: Str,
+  profile: Profile,
+  column: Column,
+  notation: Notation,
+) {
+  require column is :numeric | :date
+
+  spec safe = guard(cell, profile, column, notation)
+  spec missing = is_missing(cell, column, notation)
+  spec arrives_as_meant = not missing
+    and safe.text == cell
+    and is_read_as_meant(cell, profile, notation)
+    and (predict(cell, profile) is :number(_)) == (column is :numeric)
+
+  claim (cell == "" or missing, arrives_as_meant, safe.is_misfit) is (true, false, false)
+    | (false, true, false)
+    | (false, false, true)
+}
+
+pub proof fn a_misfit_is_text_where_a_value_belongs(
   cell: Str,
   profile: Profile,
   column: Column,
@@ -327,18 +379,11 @@ pub proof fn the_reason_fits_the_cell(
 ) {
   spec safe = guard(cell, profile, column, notation)
 
-  claim if safe.rescue is some(rescue) { rescue.reading == predict(cell, profile) }
-  claim if safe.rescue is some(rescue) {
-    match rescue.reading {
-      :number(_) | :date(_) | :date_time(_, _) if rescue.harm is :not_as_meant =>
-        not is_read_as_meant(cell, profile, notation)
-      :text(_) => rescue.harm == if cell.starts_with("'") { :looks_guarded } else { :trimmed }
-      :formula => rescue.harm is :executed
-      :number(number) => rescue.harm == (number.harm else :converted)
-        and rescue.harm is not :executed | :looks_guarded
-      else => rescue.harm is :converted
-    }
-  }
+  claim safe.is_misfit
+    == (column is :numeric | :date
+      and cell != ""
+      and not is_missing(cell, column, notation)
+      and predict(safe.text, profile) is :text(_))
 }
 
 pub proof fn a_full_date_that_is_read_as_meant_is_left_alone(
@@ -355,28 +400,6 @@ pub proof fn a_full_date_that_is_read_as_meant_is_left_alone(
   } else {
     safe.text == as_text.text and safe.rescue == as_text.rescue
   }
-}
-
-// This holds even if the model is wrong about which dates are full. Otherwise a date would depend
-// on the year that the file is opened in, or its time would carry it into another day.
-pub proof fn an_unguarded_date_keeps_its_year_and_its_day(
-  cell: Str,
-  profile: Profile,
-  column: Column,
-  notation: Notation,
-) {
-  claim if guard(cell, profile, column, notation).text == cell {
-    match predict(cell, profile) {
-      :date(date) => date.year is not none
-      :date_time(date, time) => date.year is not none and time.hours < 24
-      else => true
-    }
-  }
-}
-
-// It's kept apart from `Notation.counts_as_empty`, to check it.
-spec fn is_missing(cell: Str, column: Column, notation: Notation) -> Bool {
-  column is :numeric | :date and any listed in notation.missing_marks { listed == cell }
 }
 
 pub proof fn a_notation_only_guards_a_value_that_would_be_misread(
@@ -400,39 +423,57 @@ pub proof fn a_notation_only_guards_a_value_that_would_be_misread(
   }
 }
 
-pub proof fn a_misfit_is_text_where_a_value_belongs(
+// Even a missing value keeps its text and its rescue, so listing one can't let a formula through.
+pub proof fn listing_missing_values_only_takes_them_off_the_misfits(
   cell: Str,
   profile: Profile,
   column: Column,
   notation: Notation,
 ) {
   spec safe = guard(cell, profile, column, notation)
+  spec with_none_listed = guard(cell, profile, column, Notation { ..notation, missing_marks: [] })
 
-  claim safe.is_misfit
-    == (column is :numeric | :date
-      and cell != ""
-      and not is_missing(cell, column, notation)
-      and predict(safe.text, profile) is :text(_))
+  claim safe.text == with_none_listed.text and safe.rescue == with_none_listed.rescue
+  claim if not is_missing(cell, column, notation) { safe == with_none_listed }
 }
 
-pub proof fn a_value_is_empty_or_arrives_as_meant_or_is_a_misfit(
+// ---- Rescues and tables ----
+
+// The other claims about these are on `guard` and `guard_rows` in safecells.stet, and on a Rescue's
+// `text` in rescue.stet.
+
+pub proof fn the_reason_fits_the_cell(
   cell: Str,
   profile: Profile,
   column: Column,
   notation: Notation,
 ) {
-  require column is :numeric | :date
-
   spec safe = guard(cell, profile, column, notation)
-  spec missing = is_missing(cell, column, notation)
-  spec arrives_as_meant = not missing
-    and safe.text == cell
-    and is_read_as_meant(cell, profile, notation)
-    and (predict(cell, profile) is :number(_)) == (column is :numeric)
 
-  claim (cell == "" or missing, arrives_as_meant, safe.is_misfit) is (true, false, false)
-    | (false, true, false)
-    | (false, false, true)
+  claim if safe.rescue is some(rescue) { rescue.reading == predict(cell, profile) }
+  claim if safe.rescue is some(rescue) {
+    match rescue.reading {
+      :number(_) | :date(_) | :date_time(_, _) if rescue.harm is :not_as_meant =>
+        not is_read_as_meant(cell, profile, notation)
+      :text(_) => rescue.harm == if cell.starts_with("'") { :looks_guarded } else { :trimmed }
+      :formula => rescue.harm is :executed
+      :number(number) => rescue.harm == (number.harm else :converted)
+        and rescue.harm is not :executed | :looks_guarded
+      else => rescue.harm is :converted
+    }
+  }
+}
+
+pub proof fn no_header_is_a_misfit(
+  rows: [List<Text>],
+  profile: Profile,
+  columns: [Column],
+  notation: Notation,
+  header_rows: Size,
+) {
+  claim every misfit in guard_rows(rows, profile, columns, notation, header_rows).misfits {
+    misfit.row >= header_rows
+  }
 }
 
 pub proof fn no_table_lists_a_missing_value_as_a_misfit(
@@ -450,72 +491,5 @@ pub proof fn no_table_lists_a_missing_value_as_a_misfit(
     if guard(cell, profile, misfit.kind, notation) returns _ {
       every listed in notation.missing_marks { listed != cell }
     }
-  }
-}
-
-pub proof fn no_header_is_a_misfit(
-  rows: [List<Text>],
-  profile: Profile,
-  columns: [Column],
-  notation: Notation,
-  header_rows: Size,
-) {
-  claim every misfit in guard_rows(rows, profile, columns, notation, header_rows).misfits {
-    misfit.row >= header_rows
-  }
-}
-
-// Even a missing value keeps its text and its rescue, so listing one can't let a formula through.
-pub proof fn listing_missing_values_only_takes_them_off_the_misfits(
-  cell: Str,
-  profile: Profile,
-  column: Column,
-  notation: Notation,
-) {
-  spec safe = guard(cell, profile, column, notation)
-  spec with_none_listed = guard(cell, profile, column, Notation { ..notation, missing_marks: [] })
-
-  claim safe.text == with_none_listed.text and safe.rescue == with_none_listed.rescue
-  claim if not is_missing(cell, column, notation) { safe == with_none_listed }
-}
-
-// A minus and some digits, and then perhaps a decimal mark and any number of digits.
-spec fn is_plain_negative(cell: Str, whole_digits: Int, profile: Profile) -> Bool {
-  1 <= whole_digits < cell.size and cell[0] == '-' and every at in 1..cell.size {
-    if at == whole_digits + 1 {
-      cell[at] == if profile.decimal_mark is :point { '.' } else { ',' }
-    } else {
-      '0' <= cell[at] <= '9'
-    }
-  }
-}
-
-// However precise an importer is, a number of more than 307 digits may overflow, and one with more
-// than 307 decimals may be too small to hold.
-pub proof fn negative_numbers_are_left_alone(cell: Str, whole_digits: Size, profile: Profile) {
-  require is_plain_negative(cell, whole_digits, profile)
-  require whole_digits <= min(profile.precision, 307)
-
-  spec safe = guard(cell, profile, :numeric)
-  spec decimals = cell.size - whole_digits - 2
-
-  claim safe.text == cell or (decimals > 307 and safe.rescue?.harm == :underflowed)
-
-  plain_negatives_are_numerals(cell, whole_digits, profile)
-  prove cell.trim() == cell
-}
-
-proof fn plain_negatives_are_numerals(cell: Str, whole_digits: Size, profile: Profile) {
-  require is_plain_negative(cell, whole_digits, profile)
-
-  claim if parse_numeral(cell, profile) returns found {
-    found is some(numeral)
-      and numeral.whole.size == whole_digits
-      and numeral.decimals.size <= max(cell.size - whole_digits - 2, 0)
-      and numeral.exponent == 0
-      and not numeral.is_percentage
-      and not numeral.has_stray_group_mark
-      and not numeral.has_dash_for_cents
-      and not numeral.has_dot_after_letter
   }
 }
