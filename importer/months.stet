@@ -16,21 +16,21 @@ pub data MonthWord { text: Str, month: time.Month, is_whole_name: Bool }
 // further than the answers need, since a profile may list many languages.
 pub type MonthSearch {
   text: Str,
-  languages_left: [MonthNames],
-  next_month: time.Month = 1,
+  languages: [MonthNames],
+  names_tried: Size = 0,
   passed_over: List<MonthWord> = [],
 }
 
 pub fn MonthSearch.new(text: Str, profile: Profile) -> MonthSearch {
-  MonthSearch { text, languages_left: profile.month_names }
+  MonthSearch { text, languages: profile.month_names }
 }
 
 // Returns the first whole name that makes a date, or else the first abbreviation that does. A word
 // may fit several months, and only some of them may have the day.
 pub fn MonthSearch.choose<T>(edit self, date_with: fn(MonthWord) -> T?) -> (MonthWord, T)? {
-  while @next() is some(word) {
-    decreases @names_left()
-
+  for at in 0..12 * @languages.size {
+    @names_tried = at + 1
+    word = @word_for(at) else continue
     if word.is_whole_name and date_with(word) is some(date) { return (word, date) }
     @passed_over.push(word)
   }
@@ -42,13 +42,11 @@ pub fn MonthSearch.choose<T>(edit self, date_with: fn(MonthWord) -> T?) -> (Mont
   none
 }
 
-// Whether the word can mean no other month, in any of the languages.
-pub fn MonthSearch.settles(edit self, word: MonthWord) -> Bool {
+// Whether the word can mean no other month. This takes up the names where `choose` left off.
+pub fn MonthSearch.settles(self, word: MonthWord) -> Bool {
   if @passed_over.any(other => word.could_mean(other)) { return false }
-  while @next() is some(other) {
-    decreases @names_left()
-
-    if word.could_mean(other) { return false }
+  for at in @names_tried..12 * @languages.size {
+    if @word_for(at) is some(other) and word.could_mean(other) { return false }
   }
 
   true
@@ -68,27 +66,11 @@ fn MonthWord.is_abbreviation(self) -> Bool {
   not @is_whole_name and has_chars_at_least(@text, shortest_abbreviation)
 }
 
-spec fn MonthSearch.names_left(self) -> Int { 12 * @languages_left.size + 13 - @next_month }
+// `at` counts the names of all the languages, in order.
+fn MonthSearch.word_for(self, at: Size) -> MonthWord? {
+  require at < 12 * @languages.size
 
-// Goes on to the next name that shares its start with the text.
-fn MonthSearch.next(edit self) -> MonthWord? {
-  claim result is none or @names_left() < (old self).names_left()
-
-  while @languages_left is [names, ..] {
-    decreases @names_left()
-
-    month = @next_month
-    if month < 12 {
-      @next_month += 1
-    } else {
-      @next_month = 1
-      @languages_left = @languages_left[1..]
-    }
-
-    if word_at_start(@text, names[month - 1], month) is some(word) { return word }
-  }
-
-  none
+  word_at_start(@text, @languages[at / 12][at % 12], at % 12 + 1)
 }
 
 // A word never ends inside a run of digits, so "tháng 12" doesn't start with the name "tháng 1".
