@@ -3,7 +3,7 @@
 import time
 import unicode
 import ./characters { is_date_punctuation }
-import ./names { has_chars_at_least, skip_shared_start, starts_differ_in_ascii }
+import ./names { has_chars_at_least, has_another_initial, initial_of, skip_shared_start }
 import ./profile { MonthNames, Profile }
 
 const shortest_abbreviation = 3
@@ -16,13 +16,14 @@ pub data MonthWord { text: Str, month: time.Month, is_whole_name: Bool }
 // further than the answers need, since a profile may list many languages.
 pub type MonthSearch {
   text: Str,
+  initial: Char?,
   languages: [MonthNames],
   names_tried: Size = 0,
   passed_over: List<MonthWord> = [],
 }
 
 pub fn MonthSearch.new(text: Str, profile: Profile) -> MonthSearch {
-  MonthSearch { text, languages: profile.month_names }
+  MonthSearch { text, initial: initial_of(text), languages: profile.month_names }
 }
 
 // Returns the first whole name that makes a date, or else the first abbreviation that does. A word
@@ -67,17 +68,17 @@ fn MonthWord.is_abbreviation(self) -> Bool {
 }
 
 // `at` counts the names of all the languages, in order.
-fn MonthSearch.word_for(self, at: Size) -> MonthWord? {
+inline fn MonthSearch.word_for(self, at: Size) -> MonthWord? {
   require at < 12 * @languages.size
 
-  word_at_start(@text, @languages[at / 12][at % 12], at % 12 + 1)
+  name = @languages[at / 12][at % 12]
+  if has_another_initial(name, @initial) { none } else { word_at_start(@text, name, at % 12 + 1) }
 }
 
 // A word never ends inside a run of digits, so "tháng 12" doesn't start with the name "tháng 1".
 fn word_at_start(text: Str, name: Str, month: time.Month) -> MonthWord? {
   from text
 
-  if starts_differ_in_ascii(text, name) { return none }
   (after, missing) = skip_shared_start(text, name)
   if after.size == text.size { return none }
   matched = text.first_bytes(text.size - after.size)

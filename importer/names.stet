@@ -19,10 +19,15 @@ pub fn skip_shared_start(text: Str, word: Str) -> (Str, Str) {
   (text_left.rest, word_left.rest)
 }
 
-// A quick test that they share no start, which spares most names the full comparison.
-pub fn starts_differ_in_ascii(text: Str, word: Str) -> Bool {
-  (some(first), some(wanted)) = (text.get(0), word.get(0)) else return false
-  first <= '~' and wanted <= '~' and first.lower_ascii() != wanted.lower_ascii()
+// Returns the first character as it's compared.
+pub fn initial_of(text: Str) -> Char? {
+  var chars = ComparedChars { rest: text }
+  chars.next()
+}
+
+// A quick test, which spares most words the full comparison. It only knows ASCII's initials.
+pub fn has_another_initial(word: Str, initial: Char?) -> Bool {
+  word.get(0) is some(first) and first <= '~' and initial != Char(first.lower_ascii())
 }
 
 // Any character counts, even a digit, a dot or a space, apart from a Greek letter's accents.

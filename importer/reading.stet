@@ -2,7 +2,7 @@
 
 import ./characters { skip_invisible }
 import ./dates { Date, read_date }
-import ./names { skip_shared_start, starts_differ_in_ascii }
+import ./names { has_another_initial, initial_of, skip_shared_start }
 import ./numbers { Number, read_number }
 import ./numerals { is_mixed_fraction }
 import ./profile { Profile }
@@ -105,7 +105,8 @@ fn read_date_or_time(text: Str, profile: Profile) -> Prediction? {
 }
 
 fn is_one_of(text: Str, words: [Text]) -> Bool {
+  initial = initial_of(text)
   words.any(
-    word => not starts_differ_in_ascii(text, word) and skip_shared_start(text, word) is ("", "")
+    word => not has_another_initial(word, initial) and skip_shared_start(text, word) is ("", "")
   )
 }
