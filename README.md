@@ -63,7 +63,7 @@ And it logs this:
 "row 4, column 2 would arrive as text in a numeric column"
 ```
 
-A **rescue** explains a guard. A **misfit** is a cell of a numeric or date column that will arrive as text, guarded or not, so it drops out of sums and doesn't sort as a date. To avoid misfits, write dates as `2027-01-08`, write amounts with the importer's decimal mark, and list what stands for a missing value.
+A **rescue** explains a guard. A **misfit** is a cell of a numeric or date column that will arrive as text, guarded or not, so it drops out of sums and doesn't sort as a date. Being a misfit is no reason for a guard. To avoid misfits, write dates as `2027-01-08`, write amounts with the importer's decimal mark, and list what stands for a missing value.
 
 Guard first, and then quote with a CSV writer that adds no guards of its own, as `for_programs` does. Use the separator that the importer expects. Restore the file that you exported, and not one that a spreadsheet has saved.
 
@@ -76,14 +76,14 @@ Guard first, and then quote with a CSV writer that adds no guards of its own, as
 
 ## The finer rules
 ### Profiles
-You can change a region's habits, as in `Profile { ..Profile.france(), trims_spaces: false }`. Or you can give just the two that have no default, as in `Profile { date_order: :year_month_day, decimal_mark: :point }`. importer/profile.stet describes the others, such as the precision, the currency symbols and the months' names.
+You can change any of a region's habits, as in `Profile { ..Profile.france(), trims_spaces: false }`. Or you can give just the two habits that have no default, as in `Profile { date_order: :year_month_day, decimal_mark: :point }`. importer/profile.stet describes the others, such as the precision, the currency symbols and the months' names.
 
 Months, truth words and error words match in any case. A Greek letter's accent and diaeresis make no difference, whether they're part of the letter or follow it, but other accents count.
 
 With `reads_indian_grouping: true`, a whole part may also be one or two digits, then groups of two, and then a last group of three, as in `-1,23,456.50`. The profile's group mark stands between them. That's off by default, and in the four regions.
 
 ### Columns
-Formulas, times with no date, fractions and error values are guarded in every column. So is text that would lose its white space, or that starts with an apostrophe of its own. A truth value is left alone only in a general column, and only if it's the first of the profile's words for it, in capitals.
+Formulas, times with no date, mixed fractions such as `1 1/2`, and error values are guarded in every column. So is text that would lose its white space, or that starts with an apostrophe of its own. A truth value is left alone only in a general column, and only if it's the first of the profile's words for it, in capitals.
 
 Every cell of the first `header_rows` rows is treated as in a text column. Positions count those rows too.
 
@@ -91,7 +91,7 @@ Every cell of the first `header_rows` rows is treated as in a text column. Posit
 | Column | A number is left alone | `-42` | `-1.50`, `007`, `-$5` | `4111111111111111` |
 |-|-|-|-|-|
 | `:text`, `:date` | never | guarded | guarded | guarded |
-| `:general` | if it's plain, and is shown as it was written | left alone | guarded | guarded |
+| `:general` | if it's shown as it was written, with no group mark, unit or exponent | left alone | guarded | guarded |
 | `:numeric` | if it keeps its value, apart from decimal places that the importer has no room for | left alone | left alone | guarded |
 
 In a numeric column, rounding calls for a guard only if it would lose a whole digit other than 0. A digit is whole if it's before the decimal mark both as written and after any exponent or percent sign. So `-12345678901234567e-10` is left alone.
