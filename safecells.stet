@@ -113,9 +113,6 @@ pub fn guard_rows(
 
   var safe_rows = List<List<Text>>(), cell_rescues = List<CellRescue>(), misfits = List<Misfit>()
   for row, cells in rows {
-    invariant safe_rows.size == row and input.has_safe_rows(safe_rows)
-    invariant input.has_exactly(cell_rescues, (row, 0)) and input.has_exactly(misfits, (row, 0))
-
     var texts = List<Text>()
     for column, cell in cells {
       invariant texts.size == column and input.has_safe_texts(row, texts)

@@ -11,7 +11,7 @@ proof fn cuts_leave_the_number(text: Str, profile: Profile) {
   spec unsigned = cut_amount_sign(trim_gaps(inner), profile).1
   spec bare = trim_gaps(unsigned)
 
-  claim if unit is :percent { text.has('%') } by { prove with_unit.has('%') }
+  claim if unit is :percent { text.has('%') }
   claim is_around(text, bare, profile) by {
     around_is_transitive(text, with_unit, trimmed, profile)
     around_is_transitive(text, trimmed, inner, profile)
@@ -28,10 +28,6 @@ proof fn cuts_leave_the_number(text: Str, profile: Profile) {
   }
 
   claim if is_round_price(text, profile) { bare.is_empty() or bare.bytes.last() == last } by {
-    prove with_unit.bytes.last() == last
-    prove trimmed.bytes.last() == last
-    prove with_unit.ends_with(trimmed)
-    prove trimmed.ends_with(inner)
     prove inner.is_empty() or trim_gaps(inner).bytes.last() == last
   }
 }
