@@ -16,7 +16,6 @@
 - No currency symbol makes a number of a cell that starts with =, or with @ where signs start formulas.
 - A number is rounded half away from zero. It overflows at 1E+308, and becomes 0 below 1E-307.
 - If a number would suffer in several ways, its rescue names the first of these: overflow, a stray group mark, underflow, a rounded whole digit, a round price's dash, a symbol's dot, rounded decimals, leading zeros, its format, its width, and the white space around it.
-- A cell that needs a guard anyway keeps that reason, even if it wouldn't be read as I meant it.
 - Every digit that would be printed counts toward "a long number", even the zeros of 0.00000000001 and the exponent of 1.234567891E+25.
 - A group mark counts wherever three or more digits follow it, and in exact Indian groups if the profile reads those. A mix such as 1,23,456,789 is no number.
 - A currency symbol ends in a letter even if an accent or a vowel sign follows that letter, so रु.500 is guarded as Rs.500 is. A decimal comma after a symbol, as in kr,50, is a real one.
